@@ -14,6 +14,13 @@ pub spec fn Test.covers(self, a: Net, b: Net) -> Bool {
   (@net == a and @group.has(b)) or (@net == b and @group.has(a))
 }
 
+// Whether the fixture can run this test on a board with `net_count` nets.
+pub fn Test.fits(self, net_count: Size, max_group: MaxGroup) -> Bool {
+  1 <= @group.size <= max_group
+    and @net < net_count
+    and @group.all(member => member < net_count and member != @net)
+}
+
 // Splits the group in two. If its size is odd, the second half gets the extra net.
 pub fn Test.halves(self) -> (Test, Test) {
   proved require @group.size >= 2

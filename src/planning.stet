@@ -1,0 +1,79 @@
+// Plans the first tests for a board, from the nets that lie near each net.
+import ./groups { MaxGroup, Net, Test }
+
+// Whether each net's neighbours are other nets of the same board.
+pub spec fn are_valid(neighbours: [Set<Net>]) -> Bool {
+  every net in 0..neighbours.size {
+    every other in neighbours[net] { other < neighbours.size and other != net }
+  }
+}
+
+// Whether `net` is the one to drive when it's tested against its neighbour `other`. If two nets
+// list each other, one test is enough. The one with more neighbours drives, as its groups are
+// fuller.
+fn drives(neighbours: [Set<Net>], net: Net, other: Net) -> Bool {
+  ours = neighbours[net]
+  theirs = neighbours[other]
+  not theirs.has(net) or ours.size > theirs.size or (ours.size == theirs.size and net < other)
+}
+
+// Tests `net` against all of `others`, in as few groups as the fixture allows.
+fn tests_against(net: Net, others: [Net], max_group: MaxGroup) -> List<Test> {
+  claim every other in others {
+    any planned in result { planned.group.has(other) }
+  }
+
+  claim every planned in result { planned.net == net and 1 <= planned.group.size <= max_group }
+  claim every planned in result {
+    every member in planned.group { others.has(member) }
+  }
+
+  var tests = List<Test>(), start = 0
+  while start < others.size {
+    invariant 0 <= start <= others.size
+    invariant every at in 0..start {
+      any planned in tests { planned.group.has(others[at]) }
+    }
+
+    end = start + min(max_group, others.size - start)
+    tests.push(Test { net, group: others[start..end] })
+    start = end
+  }
+
+  tests
+}
+
+// `neighbours[net]` holds the nets that lie near `net`.
+pub fn first_tests(neighbours: [Set<Net>], max_group: MaxGroup) -> List<Test> {
+  proved require are_valid(neighbours)
+
+  // Every pair of neighbours is tested, even if only one of them lists the other.
+  claim every net in 0..neighbours.size {
+    every other in neighbours[net] {
+      any planned in result { planned.covers(net, other) }
+    }
+  }
+
+  claim every planned in result { planned.fits(neighbours.size, max_group) }
+
+  // The fixture's time isn't spent on nets that are far apart.
+  claim every planned in result {
+    every member in planned.group { neighbours[planned.net].has(member) }
+  }
+
+  var tests = List<Test>()
+  for net, near in neighbours {
+    invariant every done in 0..net {
+      every other in neighbours[done] {
+        if drives(neighbours, done, other) {
+          any planned in tests { planned.net == done and planned.group.has(other) }
+        }
+      }
+    }
+
+    driven = near.keys().filter(other => drives(neighbours, net, other)).sorted()
+    tests.append(tests_against(net, driven, max_group))
+  }
+
+  tests
+}
