@@ -1,0 +1,9 @@
+import ./groups { MaxGroup, Net }
+import ./jobs { Job }
+
+// A new job for a board on which GND lies near each of A to E.
+pub fn star_job(max_group: MaxGroup) -> Job {
+  var neighbours = List.filled(6, Set<Net>.of([0]))
+  neighbours[0] = Set<Net>.of([1, 2, 3, 4, 5])
+  Job.new("SN1", ["GND", "A", "B", "C", "D", "E"], neighbours, max_group)
+}

@@ -1,0 +1,95 @@
+// The testing of one board: every test that has been planned for it, and how each one went.
+import ./groups { MaxGroup, Net, Test }
+import ./planning
+
+// What the tester says about a test.
+pub type Outcome = pass | fail
+
+pub type Status =
+  | waiting
+  | passed
+  | failed_pair
+  | failed_group(first_half: Size)  // The position of one retest. The other comes right after it.
+
+pub data Entry { test: Test, status: Status = :waiting }
+
+// A test keeps its position in `entries` for good, since the tester's results refer to it.
+pub type Job {
+  pub readonly board: Text,
+  pub readonly net_names: List<Text>,
+  pub readonly max_group: MaxGroup,
+  pub readonly entries: List<Entry>,
+}
+  claim every entry in @entries { entry.test.fits(@net_names.size, @max_group) }
+  claim every at in 0..@entries.size { is_followed_up(@entries, at) }
+
+// The tester has already reported the opposite outcome for this test.
+pub data Contradiction {}
+
+pub table Status.outcome(self) -> Outcome? {
+  :waiting                         => none
+  :passed                          => :pass
+  :failed_pair or :failed_group(_) => :fail
+}
+
+// Whether the test at `at`, if it failed, was either of a single pair or has its halves planned.
+fn is_followed_up(entries: [Entry], at: Size) -> Bool {
+  entry = entries[at]
+  match entry.status {
+    :waiting | :passed => true
+    :failed_pair => entry.test.group.size == 1
+    :failed_group(first) => at < first < entries.size - 1
+      and entry.test.group.size >= 2
+      and entry.test.halves() == (entries[first].test, entries[first + 1].test)
+  }
+}
+
+pub fn Job.new(
+  board: Str,
+  take net_names: List<Text>,
+  neighbours: [Set<Net>],
+  max_group: MaxGroup,
+) -> Job {
+  proved require neighbours.size == net_names.size and planning.are_valid(neighbours)
+  claim every net in 0..neighbours.size {
+    every other in neighbours[net] {
+      any entry in result.entries { entry.test.covers(net, other) }
+    }
+  }
+
+  claim every entry in result.entries { entry.status is :waiting }
+  claim result.max_group == max_group
+
+  entries = planning.first_tests(neighbours, max_group).map(planned => Entry { test: planned })
+  Job { board, net_names, max_group, entries }
+}
+
+// Records a test's outcome, and plans the retests if a group failed. Recording the same outcome
+// again changes nothing, so a results file can be given twice.
+pub fn Job.record(edit self, at: Size, outcome: Outcome) {
+  require at < @entries.size
+  claim fails == ((old @entries)[at].status.outcome() is some(known) and known != outcome)
+  claim if (old @entries)[at].status is not :waiting { self == old self }
+  claim if succeeds { @entries[at].status.outcome() == outcome }
+
+  // No test is lost or changed, and no other test gets a result.
+  claim @entries.size >= (old @entries).size and @max_group == old @max_group
+  claim every other, was in old @entries {
+    @entries[other].test == was.test and (other == at or @entries[other].status == was.status)
+  }
+
+  claim every added in (old @entries).size..@entries.size { @entries[added].status is :waiting }
+
+  if @entries[at].status.outcome() is some(known) {
+    if known != outcome { fail Contradiction {} }
+  } else if outcome is :pass {
+    @entries[at].status = :passed
+  } else if @entries[at].test.group.size == 1 {
+    @entries[at].status = :failed_pair
+  } else {
+    (first, second) = @entries[at].test.halves()
+    @entries[at].status = :failed_group(@entries.size)
+    @entries.push(Entry { test: first })
+    @entries.push(Entry { test: second })
+  }
+}

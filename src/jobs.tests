@@ -1,0 +1,30 @@
+import ./helpers { star_job }
+
+fn Job.groups(self) -> List<List<Net>> { @entries.map(entry => entry.test.group) }
+
+test "a group that passes needs no retests" {
+  var job = star_job(3)
+  job.record(0, :pass)
+  expect job.groups() == [[1, 2, 3], [4, 5]]
+  expect job.entries.map(entry => entry.status) == [:passed, :waiting]
+}
+
+test "a failing group is halved until one pair is left" {
+  var job = star_job(5)
+  job.record(0, :fail)
+  job.record(2, :fail)
+  job.record(3, :fail)
+  expect job.groups() == [[1, 2, 3, 4, 5], [1, 2], [3, 4, 5], [3], [4, 5]]
+  expect job.entries.map(entry => entry.status)
+    == [:failed_group(1), :waiting, :failed_group(3), :failed_pair, :waiting]
+}
+
+test "a result may be repeated, but not contradicted" {
+  (outcome, opposite) = each((Outcome.pass, Outcome.fail), (Outcome.fail, Outcome.pass))
+  var job = star_job(each(1, 5))
+  job.record(0, outcome)
+  once = copy job
+  job.record(0, outcome)
+  expect job.record(0, opposite) fails Contradiction {}
+  expect job == once
+}
