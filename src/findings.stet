@@ -1,0 +1,75 @@
+// What a job's results say about the board.
+import ./groups { Net }
+import ./jobs { Job }
+
+pub type Verdict = unfinished | clean | faulty
+
+pub fn verdict(job: Job) -> Verdict {
+  claim (result is :clean) == every entry in job.entries { entry.status is :passed }
+  claim (result is :unfinished) == any entry in job.entries { entry.status is :waiting }
+
+  if job.entries.any(entry => entry.status is :waiting) { return :unfinished }
+  if job.entries.all(entry => entry.status is :passed) { :clean } else { :faulty }
+}
+
+// A pair of nets that are shorted, and the position of the test that showed it.
+pub data Short { at: Size, net: Net, other: Net }
+
+pub fn shorts(job: Job) -> List<Short> {
+  // A pair is only reported when a test of exactly that pair failed.
+  claim every short in result { is_shown_by_its_test(job, short) }
+  claim every at, entry in job.entries {
+    if entry.status is :failed_pair {
+      any short in result { short.at == at }
+    }
+  }
+
+  var found = List<Short>()
+  for at, entry in job.entries {
+    if entry.status is :failed_pair {
+      found.push(Short { at, net: entry.test.net, other: entry.test.group[0] })
+    }
+  }
+
+  found
+}
+
+spec fn is_shown_by_its_test(job: Job, short: Short) -> Bool {
+  short.at < job.entries.size
+    and job.entries[short.at].status.outcome() == :fail
+    and job.entries[short.at].test.net == short.net
+    and job.entries[short.at].test.group == [short.other]
+}
+
+// The positions of the groups that failed though both of their halves passed.
+pub fn unexplained(job: Job) -> List<Size> {
+  var found = List<Size>()
+  for at, entry in job.entries {
+    :failed_group(first) = entry.status else continue
+    if job.entries[first].status is :passed and job.entries[first + 1].status is :passed {
+      found.push(at)
+    }
+  }
+
+  found
+}
+
+// No short is missed. If some test covers `a` and `b`, and the tester never passed a test that
+// covers them, then a finished job reports that pair.
+pub proof fn short_is_found(job: Job, at: Size, a: Net, b: Net) {
+  require at < job.entries.size and job.entries[at].test.covers(a, b)
+  require every entry in job.entries { entry.status is not :waiting }
+  require every entry in job.entries {
+    if entry.test.covers(a, b) { entry.status is not :passed }
+  }
+
+  claim any short in shorts(job) {
+    (short.net == a and short.other == b) or (short.net == b and short.other == a)
+  }
+
+  decreases job.entries.size - at
+
+  if job.entries[at].status is :failed_group(first) {
+    short_is_found(job, if job.entries[first].test.covers(a, b) { first } else { first + 1 }, a, b)
+  }
+}
