@@ -1,0 +1,1 @@
+rect A 1 0 0 100000001 5

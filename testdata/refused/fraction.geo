@@ -1,0 +1,1 @@
+round A 1 0.5 0 10

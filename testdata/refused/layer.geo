@@ -1,0 +1,1 @@
+round A 0 0 0 10

@@ -1,0 +1,1 @@
+round Z 1 0 0 10

@@ -1,0 +1,1 @@
+round A 1 0 0 -10
