@@ -1,6 +1,6 @@
 // The C side of neighbour_index.stet.
 // files: nindex
-// cc: -Inindex nindex/nindex.c nindex/geometry.c nindex/shapes.c
+// cc: -Inindex nindex/nindex.c nindex/geometry.c nindex/shapes.c nindex/tree.c
 #include <pthread.h>
 #include <stdlib.h>
 #include <string.h>

@@ -44,3 +44,17 @@ test "a bad geometry file is refused, with the place and the reason" {
   expect refusal(grants.readable("testdata/refused/empty.geo")) == "net A: it has no copper"
   expect refusal(grants.readable("testdata/refused")) == "Is a directory"
 }
+
+test "each pad of a grid is near just the pads that are close enough" {
+  index = Index.load(grants.readable("testdata/grid.geo"), List.filled_by(36, net => "N{net}"))
+  clearance = each(599, 600, 1014, 1015, 1600, 3000, 9000)
+  for net in 0..36 {
+    var expected = List<Net>()
+    for other in 0..36 {
+      (dx, dy) = (1000 * (net % 6 - other % 6), 1000 * (net / 6 - other / 6))
+      if other != net and dx * dx + dy * dy <= (clearance + 400).pow(2) { expected.push(other) }
+    }
+
+    expect index.neighbours(net, 36, clearance).sorted() == expected
+  }
+}
