@@ -91,6 +91,11 @@ static int split_words(char *line, char *words[MAX_WORDS]) {
   return count;
 }
 
+static uint64_t add_to_checksum(uint64_t checksum, const char *bytes, size_t size) {
+  for (size_t i = 0; i < size; i++) checksum = (checksum ^ (unsigned char)bytes[i]) * 0x100000001b3u;
+  return checksum;
+}
+
 static int read_shapes(Geometry *geometry, FILE *file, const NamedNet *nets, GeometryError *error) {
   char *line = NULL, *words[MAX_WORDS];
   size_t line_room = 0, shape_room = 0, line_number = 0;
@@ -98,6 +103,7 @@ static int read_shapes(Geometry *geometry, FILE *file, const NamedNet *nets, Geo
   const char *problem = NULL;
   while (!problem && (size = getline(&line, &line_room, file)) >= 0) {
     line_number++;
+    geometry->checksum = add_to_checksum(geometry->checksum, line, (size_t)size);
     if (strlen(line) != (size_t)size) {
       problem = "this isn't text";
       break;
@@ -142,6 +148,7 @@ int geometry_read(Geometry *geometry, const char *path, const char *const *names
     .shapes = allocate(0, sizeof(Shape)),
     .first_shape = allocate(net_count + 1, sizeof(size_t)),
     .net_count = net_count,
+    .checksum = 0xcbf29ce484222325u,
   };
   FILE *file = fopen(path, "r");
   if (!file) {

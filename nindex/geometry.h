@@ -9,6 +9,7 @@ typedef struct {
   size_t shape_count;
   size_t *first_shape; /* Net n has the shapes from first_shape[n] up to first_shape[n + 1]. */
   size_t net_count;
+  uint64_t checksum; /* FNV-1a, of the file's bytes. */
 } Geometry;
 
 typedef struct {

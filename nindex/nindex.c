@@ -35,6 +35,8 @@ void nindex_free(NIndex *index) {
 
 size_t nindex_net_count(const NIndex *index) { return index->geometry.net_count; }
 
+uint64_t nindex_checksum(const NIndex *index) { return index->geometry.checksum; }
+
 typedef struct { NIndex *index; const Shape *ours; int32_t distance; } Search;
 
 static void consider(void *context, const Shape *theirs) {

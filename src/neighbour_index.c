@@ -34,6 +34,8 @@ static StetOutcome neighbour_index_Index_load(Text geometry, TextList net_names,
   return ok(index);
 }
 
+static uint64_t neighbour_index_Index_checksum(Index *self) { return nindex_checksum(self->library); }
+
 static IntList neighbour_index_Index_neighbours(Index *self, int64_t net, int64_t net_count,
                                                 int64_t clearance) {
   // Stet checks net against net_count, so that has to be the real count.

@@ -13,6 +13,9 @@ pub port NeighbourIndex {
   // A net's id is its position in `net_names`, which has no repeats.
   Index.load(geometry: grants.Readable, net_names: [Text]) -> Index fails glue.LibraryError
 
+  // A checksum of the geometry file, as it was when this index was last built.
+  Index.checksum(self) readonly -> u64
+
   // Lists the nets whose copper comes within `clearance` of this net's.
   Index.neighbours(self, net: Net, net_count: Size, clearance: Clearance) readonly -> List<Net>
     require net < net_count

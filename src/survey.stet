@@ -1,0 +1,118 @@
+// Asks the index for every net's neighbours, and carries on when it crashes.
+import grants
+import reopen
+import tasks
+import ./groups { Net }
+import ./neighbour_index { Clearance, Index }
+import ./planning
+
+// A freshly built index that crashes twice on the same call isn't going to answer it.
+const max_tries = 3
+
+pub data Survey {
+  neighbours: List<Set<Net>>,  // By net.
+  unanswered: List<Net>,       // The nets that the index never gave a list for.
+}
+
+pub table IndexLost | message: Str {
+  not_rebuilt       | "the neighbour index crashed, and couldn't be rebuilt from this file"
+  geometry_changed  | "the file changed while the board was being planned"
+}
+
+pub fn survey(geometry: grants.Readable, net_names: [Text], clearance: Clearance) -> Survey {
+  claim if succeeds {
+    result.neighbours.size == net_names.size and planning.are_valid(result.neighbours)
+  }
+
+  // After a crash, the next call on the index builds it again from the file.
+  index = reopen.after_crash(() => Index.load(geometry, net_names))
+  first_checksum = checksum(index)
+
+  var answers = List<List<Net>?>()
+  for net in 0..net_names.size {
+    answers.push(ask(index, net, net_names.size, clearance))
+
+    // A rebuilt index may have read a different board.
+    if checksum(index) != first_checksum { fail IndexLost.geometry_changed }
+  }
+
+  combine(answers)
+}
+
+// A crash is a panic of the call that it interrupts, and so is a list that breaks the port's
+// guarded claim. Returns none if every try ends that way.
+fn ask(index: Index, net: Net, net_count: Size, clearance: Clearance) -> List<Net>? {
+  require net < net_count
+  claim if result is some(list) {
+    every other in list { other < net_count and other != net }
+  }
+
+  for _ in 0..max_tries {
+    return tasks.isolated(() => index.neighbours(net, net_count, clearance)) catch _ { continue }
+  }
+
+  none
+}
+
+// This call does no work of its own, so it only fails if the index can't be rebuilt.
+fn checksum(index: Index) -> u64 {
+  for _ in 0..max_tries {
+    return tasks.isolated(() => index.checksum()) catch _ { continue }
+  }
+
+  fail IndexLost.not_rebuilt
+}
+
+// Nearness is mutual, so a net with no answer still appears in its neighbours' lists. Only a pair
+// in which neither net has an answer is unknown, and every such pair counts as near.
+fn combine(answers: [List<Net>?]) -> Survey {
+  proved require every net, answer in answers {
+    if answer is some(list) {
+      every other in list { other < answers.size and other != net }
+    }
+  }
+
+  claim result.neighbours.size == answers.size and planning.are_valid(result.neighbours)
+  claim every net, answer in answers {
+    if answer is some(list) {
+      every other in list { result.neighbours[net].has(other) }
+    } else {
+      every other in 0..answers.size {
+        if other != net and answers[other] is none { result.neighbours[net].has(other) }
+      }
+    }
+  }
+
+  unanswered = unanswered_nets(answers)
+  var neighbours = List<Set<Net>>()
+  for net, answer in answers {
+    invariant neighbours.size == net
+    invariant every done in 0..net {
+      every other: Net {
+        neighbours[done].has(other)
+          == if answers[done] is some(list) {
+            list.has(other)
+          } else {
+            other != done and unanswered.has(other)
+          }
+      }
+    }
+
+    near = answer else unanswered.filter(other => other != net)
+    neighbours.push(Set.of(near))
+  }
+
+  Survey { neighbours, unanswered }
+}
+
+fn unanswered_nets(answers: [List<Net>?]) -> List<Net> {
+  claim every net in result { net < answers.size and answers[net] is none }
+  claim every net, answer in answers { answer is not none or result.has(net) }
+
+  var nets = List<Net>()
+  for net, answer in answers {
+    if answer is none { nets.push(net) }
+  }
+
+  nets
+}
