@@ -1,4 +1,5 @@
 // The testing of one board: every test that has been planned for it, and how each one went.
+import bytes { Bytes }
 import ./groups { MaxGroup, Net, Test }
 import ./planning
 
@@ -22,6 +23,8 @@ pub type Job {
 }
   claim every entry in @entries { entry.test.fits(@net_names.size, @max_group) }
   claim every at in 0..@entries.size { is_followed_up(@entries, at) }
+
+pub Job is Bytes { is_saved = true }
 
 // The tester has already reported the opposite outcome for this test.
 pub data Contradiction {}
