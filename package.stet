@@ -5,4 +5,4 @@ limits src/main.stet
   may read args
   may edit $1
 
-foreign src/neighbour_index sandboxed
+foreign src/neighbour_index sandboxed with NINDEX_CRASH_AFTER

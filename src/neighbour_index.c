@@ -10,7 +10,15 @@
 struct Index {
   NIndex *library;
   pthread_mutex_t lock;  // The library isn't thread-safe, and calls may come on several threads.
+  size_t listed;         // How many neighbours it has listed since it was built.
 };
+
+// Lets a test stand in for the crashes on dense regions. With NINDEX_CRASH_AFTER=N, an index
+// crashes as soon as it has found more than N neighbours in all.
+static void crash_if_asked(size_t listed) {
+  const char *limit = getenv("NINDEX_CRASH_AFTER");
+  if (limit && *limit && listed > strtoull(limit, NULL, 10)) abort();
+}
 
 static StetOutcome neighbour_index_Index_load(Text geometry, TextList net_names,
                                               StetOutcome ok(Index *result)) {
@@ -45,6 +53,8 @@ static IntList neighbour_index_Index_neighbours(Index *self, int64_t net, int64_
   const size_t *found;
   pthread_mutex_lock(&self->lock);
   size_t count = nindex_neighbours(self->library, (size_t)net, (int32_t)clearance, &found);
+  self->listed += count;
+  crash_if_asked(self->listed);
   for (size_t i = 0; i < count; i++) stet_push(&neighbours, (int64_t)found[i]);
   pthread_mutex_unlock(&self->lock);
   return neighbours;

@@ -1,4 +1,5 @@
 // A real crash fails a test, so here a wrapper around the real index panics as a crash would.
+// test/crashes.sh has the real ones.
 import sim
 import ./neighbour_index { NeighbourIndex }
 
