@@ -1,0 +1,123 @@
+#!/usr/bin/env python3
+"""Plays the tester for whole boards: random ones against a plain model, and then a large one."""
+import csv
+import io
+import os
+import random
+import subprocess
+from fractions import Fraction
+from itertools import combinations
+
+
+def run(*arguments, exit_code=0):
+    done = subprocess.run([os.environ["PROGRAM"], *map(str, arguments)], capture_output=True, text=True)
+    assert done.returncode == exit_code, (arguments, done.returncode, done.stderr)
+    return done.stdout
+
+
+def waiting_tests(job):
+    return list(csv.DictReader(io.StringIO(run("tests", job))))
+
+
+def pairs_of(row):
+    return [frozenset((row["net"], other)) for other in row["group"].split()]
+
+
+def check_board(job, shapes, clearance, max_group, neighbours, shorted):
+    """Checks that just the neighbours are tested, once each, and just the shorts are reported."""
+    with open("nets", "w") as file:
+        file.writelines(net + "\n" for net in sorted({shape[1] for shape in shapes}))
+    with open("geometry", "w") as file:
+        file.writelines(" ".join(map(str, shape)) + "\n" for shape in shapes)
+    run("plan", job, "--board", job, "--nets", "nets", "--geometry", "geometry",
+        "--clearance", clearance, "--max-group", max_group)
+
+    rows = waiting_tests(job)
+    planned = [pair for row in rows for pair in pairs_of(row)]
+    assert len(planned) == len(neighbours) and set(planned) == neighbours, (job, set(planned) ^ neighbours)
+
+    while rows:
+        with open("results", "w", newline="") as file:
+            sheet = csv.DictWriter(file, rows[0].keys())
+            sheet.writeheader()
+            for row in rows:
+                assert 1 <= len(pairs_of(row)) <= max_group, (job, row)
+                sheet.writerow({**row, "result": "pass" if shorted.isdisjoint(pairs_of(row)) else "fail"})
+        run("record", job, "results")
+        rows = waiting_tests(job)
+
+    lines = run("report", job, exit_code=1 if shorted else 0).splitlines()[:-1]
+    reported = [frozenset((line.split()[1], line.split()[3])) for line in lines]
+    assert len(reported) == len(shorted) and set(reported) == shorted, (job, lines)
+
+
+# The model. A shape is the points within a radius of a convex outline. Two outlines are as far
+# apart as the origin is from the hull of their corners' differences, which isn't how the C finds it.
+
+def outline_and_radius(shape):
+    kind, _, _, *numbers = shape
+    if kind == "round":
+        return [numbers[:2]], Fraction(numbers[2], 2)
+    if kind == "track":
+        return [numbers[:2], numbers[2:4]], Fraction(numbers[4], 2)
+    return [(x, y) for x in numbers[0::2] for y in numbers[1::2]], 0
+
+
+def squared_distance_to_segment(p, q):
+    dx, dy = q[0] - p[0], q[1] - p[1]
+    t = min(1, max(0, Fraction(-p[0] * dx - p[1] * dy, dx * dx + dy * dy or 1)))
+    return (p[0] + t * dx) ** 2 + (p[1] + t * dy) ** 2
+
+
+def surrounds_origin(p, q, r):
+    turns = [a[0] * b[1] - a[1] * b[0] for a, b in ((p, q), (q, r), (r, p))]
+    return any(turns) and (min(turns) >= 0 or max(turns) <= 0)
+
+
+def are_near(s, t, clearance):
+    if s[2] != t[2] and "all" not in (s[2], t[2]):
+        return False
+    (ours, our_radius), (theirs, their_radius) = outline_and_radius(s), outline_and_radius(t)
+    points = [(a[0] - b[0], a[1] - b[1]) for a in ours for b in theirs]
+    reach = clearance + our_radius + their_radius
+    return (any(squared_distance_to_segment(p, q) <= reach ** 2 for p, q in combinations(points * 2, 2))
+            or any(surrounds_origin(*corners) for corners in combinations(points, 3)))
+
+
+def check_random_board(seed):
+    rng = random.Random(seed)
+    size = rng.choice([6, 20, 100_000_000])  # On a tiny board, many gaps are exactly the clearance.
+    shapes = []
+    for number in range(20):
+        kind, coordinates, widths = rng.choice([("track", 4, 1), ("track", 4, 1), ("round", 2, 1), ("rect", 4, 0)])
+        shapes.append((kind, f"N{number % 15}", rng.choice([1, 1, 2, 3, "all"]),
+                       *(rng.randint(-size, size) for _ in range(coordinates)),
+                       *(rng.randint(0, size // 2) for _ in range(widths))))
+    clearance = rng.randint(0, size // 3)
+    neighbours = {frozenset((s[1], t[1])) for s, t in combinations(shapes, 2)
+                  if s[1] != t[1] and are_near(s, t, clearance)}
+    odds = rng.choice([0, 0.1, 0.5])
+    shorted = {pair for pair in sorted(neighbours, key=sorted) if rng.random() < odds}
+    check_board(f"random{seed}", shapes, clearance, rng.randint(1, 9), neighbours, shorted)
+
+
+def check_large_board(side):
+    """A square of pads, each near the ones beside it, and near a ground track that runs along its row."""
+    shapes, neighbours = [], set()
+    for row in range(side):
+        shapes.append(("track", "GND", 2, 0, row * 1000 + 400, side * 1000, row * 1000 + 400, 100))
+        for column in range(side):
+            net = f"R{row}C{column}"
+            shapes.append(("round", net, "all", column * 1000, row * 1000, 500))
+            neighbours.add(frozenset((net, "GND")))
+            if row > 0:
+                neighbours.add(frozenset((net, f"R{row - 1}C{column}")))
+            if column > 0:
+                neighbours.add(frozenset((net, f"R{row}C{column - 1}")))
+    shorted = {frozenset(("GND", "R7C9")), frozenset(("R20C20", "R20C21")), frozenset(("R20C20", "R21C20"))}
+    check_board("large", shapes, 500, 64, neighbours, shorted)
+
+
+for seed in range(60):
+    check_random_board(seed)
+check_large_board(320)
