@@ -62,6 +62,17 @@ fn read_net_list(file: cli.File) -> List<Text> {
 }
 
 fn plan(file: cli.File, options: Plan) {
+  // The job that's saved has a test for every pair that the survey found.
+  claim before job_file.create(_, saved) {
+    last survey.survey returned surveyed
+      and saved.max_group == options.max_group
+      and every net in 0..surveyed.neighbours.size {
+        every other in surveyed.neighbours[net] {
+          any entry in saved.entries { entry.test.covers(net, other) }
+        }
+      }
+  }
+
   // Saving would refuse this too, but only after the whole board had been surveyed.
   if io.exists(file.path()) { fail refusal(file, "this job already exists") }
 

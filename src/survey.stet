@@ -24,12 +24,29 @@ pub fn survey(geometry: grants.Readable, net_names: [Text], clearance: Clearance
     result.neighbours.size == net_names.size and planning.are_valid(result.neighbours)
   }
 
+  // Every net is asked about, and nothing that's in an answer is dropped.
+  claim if succeeds {
+    every net in 0..net_names.size { ask(net: net) called }
+  }
+
+  claim if succeeds {
+    every ask(net: asked) returned answer {
+      if answer is some(list) {
+        every other in list { result.neighbours[asked].has(other) }
+      }
+    }
+  }
+
   // After a crash, the next call on the index builds it again from the file.
   index = reopen.after_crash(() => Index.load(geometry, net_names))
   first_checksum = checksum(index)
 
   var answers = List<List<Net>?>()
   for net in 0..net_names.size {
+    invariant answers.size == net
+    invariant every done in 0..net { ask(net: done) called }
+    invariant every ask(net: asked) returned answer { asked < net and answers[asked] == answer }
+
     answers.push(ask(index, net, net_names.size, clearance))
 
     // A rebuilt index may have read a different board.
