@@ -14,3 +14,15 @@
 5. A pair is reported as shorted only when a test of exactly that pair failed.
 6. A board is never called clean while a test has failed or is still to be run.
 7. A crash, of the index or of the planner, never loses a pair or a recorded result.
+
+## Other rules
+- Each pair of neighbours is in one first test. The net with more neighbours drives, or the earlier one in the net list if they tie.
+- Both halves of a failing group are always retested, since a group may hold several shorts.
+- A job is for one physical board, and `plan` never overwrites one.
+- A result has to repeat its test's board, number, net and group exactly. If any row is refused, nothing from that `record` command is kept.
+- A row with an empty result is skipped, and so is a result that's already recorded. Extra columns are ignored.
+- Net names are case-sensitive. An empty net list is refused, and so are a repeated name, a net with no copper, and copper for a net that isn't listed.
+- A board that has no neighbouring nets needs no tests, and is clean.
+- A list from the index that has an invalid id, or the net itself, is thrown away and counts as one of the net's three tries.
+- Each crash of the index, and each net that got no list, is reported on standard error.
+- No job is saved if the index can't be rebuilt, or if it's rebuilt from a geometry file that has changed. If it crashes while it's first being loaded, `plan` exits with 101 and saves nothing.
