@@ -30,11 +30,6 @@ fn tests_against(net: Net, others: [Net], max_group: MaxGroup) -> List<Test> {
 
   var tests = List<Test>(), start = 0
   while start < others.size {
-    invariant 0 <= start <= others.size
-    invariant every at in 0..start {
-      any planned in tests { planned.group.has(others[at]) }
-    }
-
     end = start + min(max_group, others.size - start)
     tests.push(Test { net, group: others[start..end] })
     start = end

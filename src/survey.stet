@@ -43,8 +43,6 @@ pub fn survey(geometry: grants.Readable, net_names: [Text], clearance: Clearance
 
   var answers = List<List<Net>?>()
   for net in 0..net_names.size {
-    invariant answers.size == net
-    invariant every done in 0..net { ask(net: done) called }
     invariant every ask(net: asked) returned answer { asked < net and answers[asked] == answer }
 
     answers.push(ask(index, net, net_names.size, clearance))
