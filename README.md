@@ -43,7 +43,7 @@ The geometry file has one shape on each line, and a line that begins with `#` is
 A track has round ends, and a rectangle is given by two opposite corners. LAYER is a number from 1, or `all` for a via or a through-hole pad. Lengths, including the clearance, are whole micrometres, up to 100 m. Two nets are neighbours if they have copper on the same layer whose edges are at most the clearance apart.
 
 ## What's proved
-- Every net is asked about, and each pair in the index's answers is covered by a test in the job that's saved. Nets that got no answer count as neighbours of each other.
+- Every net is asked about, and each pair in the index's answers is covered by a test in the job that's saved. Nets that got no answer count as neighbours of each other. Fetching an answer from C is only tested.
 - In any job, no group is empty, contains the net that it's tested against, or exceeds the fixture's limit.
 - A failing group of two or more nets always has two retests. Their groups are nonempty, together are exactly the group, and differ in size by at most one.
 - Recording a result loses no test, and changes no other result.

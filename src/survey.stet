@@ -37,6 +37,15 @@ pub fn survey(geometry: grants.Readable, net_names: [Text], clearance: Clearance
     }
   }
 
+  // Any two nets that got no answer count as neighbours.
+  claim if succeeds {
+    every ask(net: a) returned first {
+      every ask(net: b) returned second {
+        if first is none and second is none and a != b { result.neighbours[a].has(b) }
+      }
+    }
+  }
+
   // After a crash, the next call on the index builds it again from the file.
   index = reopen.after_crash(() => Index.load(geometry, net_names))
   first_checksum = checksum(index)
