@@ -24,8 +24,9 @@ expect_lines() {
 options="--board SN1 --nets board.nets --clearance 200 --max-group 4"
 
 expect_exit 2 plan job $options --geometry missing
-expect_lines err "src/neighbour_index: it can't use missing, which didn't exist when the program started" \
-  'shorts: missing: No such file or directory'
+# A development build's runtime adds a notice of its own about the missing file.
+grep -v "^src/neighbour_index: it can't use missing," err > message
+expect_lines message 'shorts: missing: No such file or directory'
 
 expect_exit 0 plan job $options --geometry board.geo
 expect_exit 0 tests job
