@@ -61,7 +61,9 @@ pub fn Job.new(
   }
 
   claim every entry in result.entries { entry.status is :waiting }
-  claim result.max_group == max_group
+  claim result.board == board
+    and result.net_names == old net_names
+    and result.max_group == max_group
 
   entries = planning.first_tests(neighbours, max_group).map(planned => Entry { test: planned })
   Job { board, net_names, max_group, entries }

@@ -73,6 +73,21 @@ fn plan(file: cli.File, options: Plan) {
       }
   }
 
+  // The survey and the job are both of the board that the user described.
+  claim before survey.survey(_, surveyed_names, clearance) {
+    clearance == options.clearance
+      and last net_list.parse returned listed
+      and surveyed_names == listed
+  }
+
+  claim before job_file.create(_, saved) {
+    saved.board == options.board
+      and last net_list.parse returned listed
+      and saved.net_names == listed
+  }
+
+  claim if succeeds { job_file.create returned _ }
+
   // Saving would refuse this too, but only after the whole board had been surveyed.
   if io.exists(file.path()) { fail refusal(file, "this job already exists") }
 

@@ -3,7 +3,7 @@ import grants
 import reopen
 import tasks
 import ./groups { Net }
-import ./neighbour_index { Clearance, Index }
+import ./neighbour_index { Clearance, Index, NeighbourIndex }
 import ./planning
 
 // A freshly built index that crashes twice on the same call isn't going to answer it.
@@ -24,11 +24,14 @@ pub fn survey(geometry: grants.Readable, net_names: [Text], clearance: Clearance
     result.neighbours.size == net_names.size and planning.are_valid(result.neighbours)
   }
 
-  // Every net is asked about, and nothing that's in an answer is dropped.
+  // The index is built for this board, and is asked about every net at this clearance.
+  claim before NeighbourIndex.load(_, names) { names == net_names }
+  claim before NeighbourIndex.neighbours(clearance: used) { used == clearance }
   claim if succeeds {
     every net in 0..net_names.size { ask(net: net) called }
   }
 
+  // Nothing that's in an answer is dropped.
   claim if succeeds {
     every ask(net: asked) returned answer {
       if answer is some(list) {
@@ -43,6 +46,28 @@ pub fn survey(geometry: grants.Readable, net_names: [Text], clearance: Clearance
       every ask(net: b) returned second {
         if first is none and second is none and a != b { result.neighbours[a].has(b) }
       }
+    }
+  }
+
+  // A crash loses no pair. Two nets count as neighbours unless one's own list leaves the other out.
+  claim if succeeds {
+    every ask(net: a) returned first {
+      every ask(net: b) returned second {
+        if a != b and may_list(first, b) and may_list(second, a) {
+          result.neighbours[a].has(b) or result.neighbours[b].has(a)
+        }
+      }
+    }
+  }
+
+  // After each answer, the index was seen to hold the geometry that it began with.
+  claim if succeeds {
+    after ask returned _ { checksum returned _ }
+  }
+
+  claim if succeeds {
+    every checksum returned a {
+      every checksum returned b { a == b }
     }
   }
 
@@ -63,23 +88,51 @@ pub fn survey(geometry: grants.Readable, net_names: [Text], clearance: Clearance
   combine(answers)
 }
 
-// A crash is a panic of the call that it interrupts, and so is a list that breaks the port's
-// guarded claim. Returns none if every try ends that way.
+spec fn may_list(answer: List<Net>?, net: Net) -> Bool {
+  if answer is some(list) { list.has(net) } else { true }
+}
+
+// Returns none if the index never gives a list for this net.
 fn ask(index: Index, net: Net, net_count: Size, clearance: Clearance) -> List<Net>? {
   require net < net_count
   claim if result is some(list) {
     every other in list { other < net_count and other != net }
   }
 
+  // The result is the index's own list for this net, whole.
+  claim before NeighbourIndex.neighbours(net: asked, clearance: used) {
+    asked == net and used == clearance
+  }
+
+  claim if result is some(list) {
+    any NeighbourIndex.neighbours returned given { given == list }
+  }
+
+  claim if result is none {
+    ask_once never returned _ and ask_once.calls.size == max_tries
+  }
+
   for _ in 0..max_tries {
-    return tasks.isolated(() => index.neighbours(net, net_count, clearance)) catch _ { continue }
+    return ask_once(index, net, net_count, clearance) catch _ { continue }
   }
 
   none
 }
 
+// A crash is a panic of the call that it interrupts, and so is a list that breaks the port's
+// guarded claim. Either makes this fail.
+fn ask_once(index: Index, net: Net, net_count: Size, clearance: Clearance) -> List<Net> {
+  require net < net_count
+
+  tasks.isolated(() => index.neighbours(net, net_count, clearance))
+}
+
 // This call does no work of its own, so it only fails if the index can't be rebuilt.
 fn checksum(index: Index) -> u64 {
+  claim if succeeds {
+    any NeighbourIndex.checksum returned given { given == result }
+  }
+
   for _ in 0..max_tries {
     return tasks.isolated(() => index.checksum()) catch _ { continue }
   }

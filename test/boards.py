@@ -1,5 +1,5 @@
 #!/usr/bin/env python3
-"""Plays the tester for whole boards: random ones against a plain model, and then a large one."""
+"""Plays the tester for whole boards: random ones against a plain model, and then large ones."""
 import csv
 import io
 import os
@@ -118,6 +118,33 @@ def check_large_board(side):
     check_board("large", shapes, 500, 64, neighbours, shorted)
 
 
+def check_two_rails(pads):
+    """GND and VCC each have many pads of their own, and are near each other. So that pair is only
+    in long lists, and nothing makes up for it if a list is cut short."""
+    shapes, neighbours = [], set()
+    for side, rail in ((-1, "GND"), (1, "VCC")):
+        for pad in range(pads):
+            # Half of the names sort before the rails' and half after, as their ids then do.
+            net = f"{'AZ'[pad % 2]}{rail}{pad}"
+            shapes.append(("round", net, 1, pad * 1000, side * 5300, 200))
+            neighbours.add(frozenset((net, rail)))
+        shapes.append(("track", rail, 1, 0, side * 5000, pads * 1000, side * 5000, 100))
+        middle = pads * 500
+        shapes.append(("track", rail, 2, middle, side * 5000, middle, side * 100, 100))
+    rails = frozenset(("GND", "VCC"))
+    check_board(f"rails{pads}", shapes, 200, 7, neighbours | {rails}, {rails})
+
+
+def check_dense_board(nets):
+    """Every net is near every other, so most pairs are far from either end of both their lists."""
+    shapes = [("round", f"N{net}", 1, net % 20 * 10, net // 20 * 10, 2) for net in range(nets)]
+    neighbours = {frozenset((s[1], t[1])) for s, t in combinations(shapes, 2)}
+    check_board("dense", shapes, 1000, 100, neighbours, {frozenset(("N150", "N151"))})
+
+
 for seed in range(60):
     check_random_board(seed)
+check_two_rails(100)
+check_two_rails(70_000)
+check_dense_board(300)
 check_large_board(320)
