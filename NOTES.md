@@ -5,6 +5,7 @@
 - **What if a group fails and both of its halves pass?** The short may come and go, or small leaks may add up. No pair is reported, since none failed by itself. The report lists the group as unexplained, and the board isn't called clean.
 - **May a test be run again with another result?** Not in the same job. A results file that contradicts a recorded result is refused whole. To test a board again after a repair, plan a new job.
 - **Does the driven net count toward the fixture's limit?** No, only the merged nets do.
+- **Should a job file from before checksums be trusted?** It's still read, since it may hold hours of results, and its next `record` gives it a checksum. Until then, damage is only noticed if it breaks a rule about groups or retests, or leaves a group with a repeated net or out of order.
 
 ## Rules that must always hold
 1. No pair of neighbours that the index reports is left out of the tests.
@@ -14,6 +15,7 @@
 5. A pair is reported as shorted only when a test of exactly that pair failed.
 6. A board is never called clean while a test has failed or is still to be run.
 7. A crash, of the index or of the planner, never loses a pair or a recorded result.
+8. A job file that fails its checksum is refused, and left as it is.
 
 ## Other rules
 - Each pair of neighbours is in one first test. The net with more neighbours drives, or the earlier one in the net list if they tie.

@@ -1,7 +1,14 @@
-// Keeps a job in a file between runs.
+// Keeps a job in a file between runs. The file has a tag, the job's CRC-32, and then the job.
 import bytes
+import crc
 import io
 import ./jobs { Job }
+
+const tag: [u8] = "JOB1"
+const header_size = 8
+
+// The first release saved just the job, whose bytes begin like this.
+const unchecked_start: [u8] = [0x84, 0xb9]
 
 pub data NotAJob {}
 
@@ -10,17 +17,28 @@ pub NotAJob is Shown {
 }
 
 // Fails if the file exists, since that may hold hours of results.
-pub fn create(path: Path, job: Job) { io.save_new(path, bytes.encode(job)) }
+pub fn create(path: Path, job: Job) {
+  claim before io.save_new(to, saved) { to == path and saved == encode(job) }
+  claim if succeeds { io.save_new returned _ }
 
-pub fn load(path: Path) -> Job { decode(io.read(path)) }
+  io.save_new(path, encode(job))
+}
+
+pub fn load(path: Path) -> Job {
+  claim if succeeds {
+    any io.read(from, _) returned saved { from == path and decode(saved) == result }
+  }
+
+  decode(io.read(path)) else fail NotAJob {}
+}
 
 // Saves all of the change, or none of it if it fails. Other runs wait their turn meanwhile.
 pub fn change<E>(path: Path, apply: readonly fn(edit Job) fails E) -> Job {
   var changed: Job? = none
   io.update(path, saved => {
-    var job = decode(saved else fail io.error(path, :missing))
+    var job = decode(saved else fail io.error(path, :missing)) else fail NotAJob {}
     apply(edit job)
-    encoded = bytes.encode(job)
+    encoded = encode(job)
     changed = job
     encoded
   })
@@ -28,4 +46,52 @@ pub fn change<E>(path: Path, apply: readonly fn(edit Job) fails E) -> Job {
   changed else panic("an update that succeeds has run its closure")
 }
 
-fn decode(saved: [u8]) -> Job { bytes.try_decode<Job>(saved) else fail NotAJob {} }
+fn encode(job: Job) -> List<u8> {
+  claim is_intact(result)
+  claim decode(result) == job
+
+  body = bytes.encode(job)
+  var saved = copy tag
+  saved.put_le32(crc.crc32(0, body))
+  saved.extend(body)
+  saved
+}
+
+fn decode(saved: [u8]) -> Job? {
+  if saved.starts_with(unchecked_start) { return decode_unchecked(saved) }
+  if not is_intact(saved) { return none }
+  bytes.try_decode<Job>(saved[header_size..])
+}
+
+fn is_intact(saved: [u8]) -> Bool {
+  saved.size >= header_size
+    and saved.starts_with(tag)
+    and saved.le32(tag.size) == crc.crc32(0, saved[header_size..])
+}
+
+// With no checksum, only some damage shows. Groups have always been saved in the net list's order.
+fn decode_unchecked(saved: [u8]) -> Job? {
+  job = try bytes.try_decode<Job>(saved)
+  for entry in job.entries {
+    group = entry.test.group
+    for at in 1..group.size {
+      if group[at - 1] >= group[at] { return none }
+    }
+  }
+
+  job
+}
+
+// If any one byte of a saved job changes, the file is refused.
+pub proof fn damage_is_refused(saved: [u8], damaged: [u8], at: Size) {
+  require is_intact(saved) and at < saved.size and damaged.size == saved.size
+  require damaged[at] != saved[at] and damaged == saved.with_item_at(at, damaged[at])
+  claim decode(damaged) is none
+
+  if at >= header_size {
+    crc.crc32_shows_change(0, saved[header_size..], at - header_size, damaged[at])
+    prove damaged[header_size..] == saved[header_size..].with_item_at(at - header_size, damaged[at])
+  } else {
+    prove damaged[header_size..] == saved[header_size..]
+  }
+}

@@ -1,9 +1,10 @@
 // These tests run the real main on a simulated machine.
 import server/scenarios {
-  CommandResult, check_all_or_nothing, check_concurrent, run_command, write_file,
+  CommandResult, check_all_or_nothing, check_concurrent, read_file_bytes, run_command, write_file,
 }
 
 const nets: [u8] = embed "../testdata/board.nets"
+const unchecked_job: [u8] = embed "../testdata/unchecked.job"
 const header = "board,test,net,group,result\n"
 
 // The C library can't see the simulated disk, and reads the geometry from the real testdata/.
@@ -117,6 +118,28 @@ test "if any result is refused, none is recorded" with scenarios {
     expect run_command("record lost first") == refused("lost: no such file or folder")
     expect run_command("record first job").exit_code == 2
     expect run_command("tests job") == before
+  })
+}
+
+test "a damaged job is refused by every command, and left as it is" with scenarios {
+  command = each("tests job", "record job passes", "report job")
+  with_job(() => {
+    // One flipped bit turns test 1's group from +5V CLK D0 D1 into +5V D0 D0 D1.
+    var damaged = read_file_bytes("job") else panic("there's no job")
+    at = damaged.find_bytes([1, 2, 3, 4]) else panic("the first group is missing")
+    damaged[at + 1] ^= 1
+    write_file("job", damaged)
+    expect run_command(command) == refused("job: this isn't a job file, or it's damaged")
+    expect read_file_bytes("job") == damaged
+  })
+}
+
+test "a job with no checksum carries on, and gains one" with scenarios {
+  with_job(() => {
+    expect run_command("record job first").exit_code == 0
+    write_file("old", unchecked_job)
+    expect run_command("record old first").exit_code == 0
+    expect read_file_bytes("old") == read_file_bytes("job")
   })
 }
 

@@ -1,0 +1,47 @@
+import ./helpers { star_job }
+
+// The sample board's job, as the first release saved it.
+const unchecked: [u8] = embed "../testdata/unchecked.job"
+
+// The same job in today's format, which later builds have to go on reading.
+const checked: [u8] = embed "../testdata/checked.job"
+
+fn job_with_results() -> Job {
+  var job = star_job(3)
+  job.record(0, :fail)
+  job.record(1, :pass)
+  job.record(2, :fail)
+  job
+}
+
+test "a file with any bit flipped is refused" {
+  saved = encode(job_with_results())
+  expect decode(saved) == job_with_results()
+  for at in 0..saved.size {
+    for bit in 0..8 {
+      var damaged = copy saved
+      damaged[at] ^= u8(1 << bit)
+      expect decode(damaged) is none
+    }
+  }
+}
+
+test "a file that has lost either end, or has grown, is refused" {
+  saved = encode(job_with_results())
+  for size in 0..saved.size { expect decode(saved[..size]) is none }
+  expect decode(saved[1..]) is none
+  expect decode(saved + [0]) is none
+}
+
+test "the files of earlier builds are still read" {
+  job = decode(each(checked, unchecked)) else panic("the job was refused")
+  expect job.board == "SN1" and job.net_names[2] == "CLK"
+  expect job.entries.map(entry => entry.test.group) == [[1, 2, 3, 4], [5], [3, 5]]
+}
+
+test "a file with no checksum is refused if a group repeats a net" {
+  var damaged = copy unchecked
+  at = damaged.find_bytes([1, 2, 3, 4]) else panic("the first group is missing")
+  damaged[at + 1] = 3
+  expect decode(damaged) is none
+}
