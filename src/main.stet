@@ -112,6 +112,17 @@ fn plan(file: cli.File, options: Plan) {
   )
 }
 
+fn print_tests(file: cli.File) {
+  // All that's printed is the sheet for the job in this file.
+  claim if succeeds {
+    last job_file.load(from) returned job
+      and from == file.path()
+      and io.printed() == sheets.sheet_of(job, job.entries.size)
+  }
+
+  io.write_stdout(sheets.waiting_tests(load_job(file)))
+}
+
 fn record_file(edit job: Job, file: cli.File, sheet: Str) {
   sheets.record_results(edit job, sheet) catch e {
     fail match e {
@@ -137,7 +148,7 @@ fn record(file: cli.File, results: [cli.File]) {
 fn run(command: Command) -> u8 {
   match command {
     :plan(file, options) => plan(file, options)
-    :tests(file) => io.write_stdout(sheets.waiting_tests(load_job(file)))
+    :tests(file) => print_tests(file)
     :record(file, results) => record(file, results)
     :report(file) => {
       job = load_job(file)

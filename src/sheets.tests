@@ -1,7 +1,5 @@
 import ./helpers { star_job }
 
-const header = "board,test,net,group,result\n"
-
 test "the sheet lists the tests that are waiting, retests included" {
   var job = star_job(3)
   expect waiting_tests(job) == "{header}SN1,1,GND,A B C,\nSN1,2,GND,D E,\n"
