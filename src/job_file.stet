@@ -36,6 +36,9 @@ pub fn load(path: Path) -> Job {
 pub fn change<E>(path: Path, apply: readonly fn(edit Job) fails E) -> Job {
   var changed: Job? = none
   io.update(path, saved => {
+    // What's saved reads back as the job that's returned.
+    claim if succeeds { changed is some(kept) and decode(result) == kept }
+
     var job = decode(saved else fail io.error(path, :missing)) else fail NotAJob {}
     apply(edit job)
     encoded = encode(job)

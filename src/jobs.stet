@@ -23,6 +23,7 @@ pub type Job {
 }
   claim every entry in @entries { entry.test.fits(@net_names.size, @max_group) }
   claim every at in 0..@entries.size { is_followed_up(@entries, at) }
+  claim every method { @keeps(old self) }
 
 pub Job is Bytes { is_saved = true }
 
@@ -45,6 +46,23 @@ fn is_followed_up(entries: [Entry], at: Size) -> Bool {
       and entry.test.group.size >= 2
       and entry.test.halves() == (entries[first].test, entries[first + 1].test)
   }
+}
+
+// None if the test is waiting, or hasn't been planned.
+pub spec fn Job.outcome_at(self, at: Int) -> Outcome? {
+  if 0 <= at < @entries.size { @entries[at].status.outcome() } else { none }
+}
+
+// Whether this job is for the same board as `was`, and has all of its tests and results.
+pub spec fn Job.keeps(self, was: Job) -> Bool {
+  @board == was.board
+    and @net_names == was.net_names
+    and @max_group == was.max_group
+    and @entries.size >= was.entries.size
+    and every at, entry in was.entries {
+      @entries[at].test == entry.test
+        and (entry.status is :waiting or @entries[at].status == entry.status)
+    }
 }
 
 pub fn Job.new(
@@ -78,7 +96,7 @@ pub fn Job.record(edit self, at: Size, outcome: Outcome) {
   claim if succeeds { @entries[at].status.outcome() == outcome }
 
   // No test is lost or changed, and no other test gets a result.
-  claim @entries.size >= (old @entries).size and @max_group == old @max_group
+  claim @keeps(old self)
   claim every other, was in old @entries {
     @entries[other].test == was.test and (other == at or @entries[other].status == was.status)
   }

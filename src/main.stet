@@ -40,6 +40,9 @@ Plan is cli.Cli {
   board as "--board SERIAL", clearance as "--clearance MICROMETRES"
 }
 
+// Only a whole job, with its checksum, is ever written.
+claim never uses files except [files.read, job_file.create, job_file.change]
+
 // A message for the user, which names the file that it's about.
 type Refusal { message: Text }
 
@@ -123,21 +126,41 @@ fn print_tests(file: cli.File) {
   io.write_stdout(sheets.waiting_tests(load_job(file)))
 }
 
-fn record_file(edit job: Job, file: cli.File, sheet: Str) {
-  sheets.record_results(edit job, sheet) catch e {
-    fail match e {
-      sheets.BadRow(bad) => refusal(file, "line {bad.line}: {bad.problem.message}")
-      csv.ParseError(reason) => refusal(file, "{reason}")
-      csv.RecordError(reason) => refusal(file, "{reason}")
+// `texts` has what each of the files holds.
+fn record_files(edit job: Job, files: [cli.File], texts: [Text]) {
+  claim if succeeds {
+    every text in texts { sheets.record_results(sheet: text) returned _ }
+  }
+
+  claim if succeeds { sheets.has_just_the_rows_read(old job, job) }
+
+  for at, text in texts {
+    invariant sheets.has_just_the_rows_read(old job, job)
+
+    sheets.record_results(edit job, text) catch e {
+      fail match e {
+        sheets.BadRow(bad) => refusal(files[at], "line {bad.line}: {bad.problem.message}")
+        csv.ParseError(reason) => refusal(files[at], "{reason}")
+        csv.RecordError(reason) => refusal(files[at], "{reason}")
+      }
     }
   }
 }
 
 fn record(file: cli.File, results: [cli.File]) {
+  // Every results file is recorded, in the job that the user named.
+  claim before job_file.change(path, _) { path == file.path() }
+  claim before record_files(_, _, given) {
+    given.size == results.size and every at, text in given {
+      any io.read_text(from, _) returned read { from == results[at].path() and read == text }
+    }
+  }
+
   texts = results.map(result_file => io.read_text(result_file.path()))
-  job = job_file.change(file.path(), (edit job) => {
-    for at, text in texts { record_file(edit job, results[at], text) }
-  }) catch job_file.NotAJob(e) {
+  job = job_file.change(
+    file.path(),
+    (edit job) => record_files(edit job, results, texts),
+  ) catch job_file.NotAJob(e) {
     fail refusal(file, "{e}")
   }
 

@@ -4,7 +4,7 @@ import ./groups { Net, Test }
 import ./jobs { Job, Outcome }
 
 // A row repeats the whole test, so that a result for another board or another plan is noticed.
-data Row { board: Text, test: Int, net: Text, group: Text, result: Outcome? }
+pub data Row { board: Text, test: Int, net: Text, group: Text, result: Outcome? }
 
 Row is csv.Csv
 
@@ -83,19 +83,78 @@ pub fn waiting_tests(job: Job) -> Text {
 // Records each row that has a result. After a failure the job has some of the rows, so don't save
 // it.
 pub fn record_results(edit job: Job, sheet: Str) {
+  claim before csv.named_reader(text, _, _) { text == sheet }
+  claim if succeeds {
+    record_rows returned _ and has_just_the_rows_read(old job, job)
+  }
+
   var reader = csv.named_reader(sheet, ',')
   if not csv.column_names<Row>().all(column => reader.names.has(column)) {
     fail BadRow { line: 1, problem: :no_header }
   }
 
+  record_rows(edit job, edit reader)
+}
+
+fn record_rows(edit job: Job, edit reader: csv.Reader) {
+  // The sheet is read to its end, and no row is passed over.
+  claim before csv.Reader.next {
+    csv.Reader.next.calls.size == csv.Reader.decode<Row>.calls.size
+  }
+
+  claim if succeeds {
+    last csv.Reader.next returned false and csv.Reader.decode<Row> never failed
+  }
+
+  claim if succeeds { has_just_the_rows_read(old job, job) }
+
   while reader.next() {
+    invariant csv.Reader.next.calls.size == csv.Reader.decode<Row>.calls.size
+    invariant has_just_the_rows_read(old job, job)
+
     record_row(edit job, reader.decode<Row>()) catch Problem(problem) {
       fail BadRow { line: reader.line, problem }
     }
   }
 }
 
+// Each row that has been read is recorded against the test that it names. Every result that's new
+// came from such a row, and nothing is lost.
+pub spec fn has_just_the_rows_read(was: Job, job: Job) -> Bool {
+  job.keeps(was)
+    and every csv.Reader.decode<Row> returned row { is_recorded(row, job) }
+    and every at in 0..job.entries.size {
+      job.outcome_at(at) == was.outcome_at(at) or any csv.Reader.decode<Row> returned row {
+        row.test == at + 1 and row.result == job.outcome_at(at)
+      }
+    }
+}
+
+spec fn is_recorded(row: Row, job: Job) -> Bool {
+  names_its_test(row, job) and (row.result is none or row.result == job.outcome_at(row.test - 1))
+}
+
+// Whether the job has a test with this row's number, and the row has its board, net and group.
+spec fn names_its_test(row: Row, job: Job) -> Bool {
+  1 <= row.test <= job.entries.size
+    and row.board == job.board
+    and row.net == name_of(job, job.entries[row.test - 1].test.net)
+    and row.group == names_of(job, job.entries[row.test - 1].test.group)
+}
+
+spec fn contradicts(row: Row, job: Job) -> Bool {
+  row.result is some(outcome) and job.outcome_at(row.test - 1) is some(known) and known != outcome
+}
+
 fn record_row(edit job: Job, row: Row) {
+  claim succeeds == (names_its_test(row, old job) and not contradicts(row, old job))
+  claim if succeeds { is_recorded(row, job) }
+  claim job.keeps(old job)
+  claim every other in 0..job.entries.size {
+    job.outcome_at(other) == (old job).outcome_at(other)
+      or (other == row.test - 1 and job.outcome_at(other) == row.result)
+  }
+
   if row.board != job.board { fail Problem.other_board }
   if not (1 <= row.test <= job.entries.size) { fail Problem.unknown_test }
 
