@@ -24,6 +24,10 @@ pub fn shorts(job: Job) -> List<Short> {
     }
   }
 
+  // Each is listed once, in the order of the tests.
+  claim result.map(short => Int(short.at))
+    == range_list(0, job.entries.size).filter(at => is_failed_pair(job, at))
+
   var found = List<Short>()
   for at, entry in job.entries {
     if entry.status is :failed_pair {
@@ -41,8 +45,15 @@ spec fn is_shown_by_its_test(job: Job, short: Short) -> Bool {
     and job.entries[short.at].test.group == [short.other]
 }
 
+pub spec fn is_failed_pair(job: Job, at: Int) -> Bool {
+  job.outcome_at(at) == :fail and job.entries[at].test.group.size == 1
+}
+
 // The positions of the groups that failed though both of their halves passed.
 pub fn unexplained(job: Job) -> List<Size> {
+  claim result.map(at => Int(at))
+    == range_list(0, job.entries.size).filter(at => is_unexplained(job, at))
+
   var found = List<Size>()
   for at, entry in job.entries {
     :failed_group(first) = entry.status else continue
@@ -52,6 +63,13 @@ pub fn unexplained(job: Job) -> List<Size> {
   }
 
   found
+}
+
+pub spec fn is_unexplained(job: Job, at: Int) -> Bool {
+  0 <= at < job.entries.size
+    and job.entries[at].status is :failed_group(first)
+    and job.outcome_at(first) == :pass
+    and job.outcome_at(first + 1) == :pass
 }
 
 // No short is missed. If some test covers `a` and `b`, and the tester never passed a test that

@@ -168,16 +168,28 @@ fn record(file: cli.File, results: [cli.File]) {
 }
 
 // Returns the exit code.
+fn print_report(file: cli.File) -> u8 {
+  claim if succeeds {
+    last job_file.load(from) returned job
+      and from == file.path()
+      and io.printed() == report.report_of(job)
+      and (result == 0) == job.entries.all(entry => entry.status is :passed)
+      and (result == 3) == job.entries.any(entry => entry.status is :waiting)
+      and result is 0 | 1 | 3
+  }
+
+  job = load_job(file)
+  io.write_stdout(report.full(job))
+  report.exit_code(findings.verdict(job))
+}
+
+// Returns the exit code.
 fn run(command: Command) -> u8 {
   match command {
     :plan(file, options) => plan(file, options)
     :tests(file) => print_tests(file)
     :record(file, results) => record(file, results)
-    :report(file) => {
-      job = load_job(file)
-      io.write_stdout(report.full(job))
-      return report.exit_code(findings.verdict(job))
-    }
+    :report(file) => return print_report(file)
   }
 
   0
