@@ -1,0 +1,110 @@
+// Plays a tester that answers in any order, and compares each sheet and report with a plain model.
+// This covers the reading of CSV, which the proofs take as given.
+import csv
+
+// Some need quotes, and some look like a number, a result or another name.
+const names: List<Text> = ["+5V", `D"0`, "A,B", "pass", "1", "01", "gnd", "GND", "Ω"]
+const columns: List<Text> = ["board", "test", "net", "group", "result"]
+
+type Answer = passed | failed | blank
+type Pick = Int where 0 <= it < 24
+type Limit = Int where 1 <= it <= 8
+type Turn = Int where 0 <= it < 5
+
+// Each row answers one of the tests that are planned so far. `turn` rotates the columns.
+data ResultsFile { rows: List<(Pick, Answer)>, turn: Turn }
+
+data ModelTest { net: Text, group: List<Text>, result: Text = "", halves: List<Int> = [] }
+
+type Model { tests: List<ModelTest> }
+
+fn Model.cells(self, at: Int, result: Str) -> List<Text> {
+  ["S,1", "{at + 1}", @tests[at].net, @tests[at].group.join(" "), result]
+}
+
+// Returns false if this contradicts an earlier result.
+fn Model.record(edit self, at: Int, result: Str) -> Bool {
+  ModelTest { net, group, result: known, .. } = copy @tests[at]
+  if result == "" or known == result { return true }
+  if known != "" { return false }
+
+  @tests[at].result = result
+  if result == "fail" and group.size > 1 {
+    @tests[at].halves = [@tests.size, @tests.size + 1]
+    @tests.push(ModelTest { net, group: group[..group.size / 2] })
+    @tests.push(ModelTest { net, group: group[group.size / 2..] })
+  }
+
+  true
+}
+
+fn Model.sheet(self) -> List<List<Text>> {
+  var rows: List<List<Text>> = [columns]
+  for at, planned in @tests {
+    if planned.result == "" { rows.push(@cells(at, "")) }
+  }
+
+  rows
+}
+
+fn Model.findings(self) -> Text {
+  var shorts = "", unexplained = ""
+  for at, planned in @tests {
+    if planned.result != "fail" { continue }
+    nets = "{planned.net} to {planned.group.join(" ")}"
+    if planned.group.size == 1 {
+      shorts.add("short: {nets} (test {at + 1})\n")
+    } else if planned.halves.all(half => @tests[half].result == "pass") {
+      unexplained.add("unexplained: {nets} (test {at + 1} failed, but both halves passed)\n")
+    }
+  }
+
+  shorts + unexplained
+}
+
+// The first and last nets are each near all of the others.
+fn job_and_model(max_group: Limit) -> (Job, Model) {
+  var neighbours = List.filled(9, Set<Size>.of([0, 8]))
+  neighbours[0] = Set<Size>.of([1, 2, 3, 4, 5, 6, 7, 8])
+  neighbours[8] = Set<Size>.of([0, 1, 2, 3, 4, 5, 6, 7])
+
+  var tests = List<ModelTest>()
+  for group in names[1..].chunks(max_group) { tests.push(ModelTest { net: names[0], group }) }
+  for group in names[1..8].chunks(max_group) { tests.push(ModelTest { net: names[8], group }) }
+  (Job.new("S,1", names, neighbours, max_group), Model { tests })
+}
+
+test "sheets and reports agree with a plain model" (files: List<ResultsFile>, max_group: Limit) {
+  var (job, model) = job_and_model(max_group)
+  for file in files {
+    var next_job = copy job, next_model = copy model, is_consistent = true
+    var sheet = csv.Writer.for_programs(',')
+    sheet.write_row(columns[file.turn..] + columns[..file.turn])
+    for (pick, answer) in file.rows {
+      at = pick % next_model.tests.size
+      result = match answer {
+        :passed => "pass"
+        :failed => "fail"
+        :blank => ""
+      }
+
+      cells = next_model.cells(at, result)
+      sheet.write_row(cells[file.turn..] + cells[..file.turn])
+      is_consistent = next_model.record(at, result) and is_consistent
+    }
+
+    text = sheet.take_text()
+    if is_consistent {
+      sheets.record_results(edit next_job, text)
+      (job, model) = (next_job, next_model)
+    } else {
+      expect sheets.record_results(edit next_job, text) fails sheets.BadRow {
+        problem: :contradiction,
+        ..,
+      }
+    }
+
+    expect csv.rows(sheets.waiting_tests(job), ',') == model.sheet()
+    expect full(job) == "{model.findings()}{summary(job)}\n"
+  }
+}
