@@ -11,6 +11,13 @@ pub table Problem | message: Str {
 pub data NoNets {}
 
 pub fn parse(text: Str) -> List<Text> {
+  // Sheets and reports rely on a name being one word, which stands for one net.
+  claim if succeeds {
+    every at, name in result { is_word(name) and not result[..at].has(name) }
+  }
+
+  claim if succeeds { not result.is_empty() }
+
   var names = Set<Text>()
   for at, line in text.trim_prefix("\u{feff}").lines() {
     name = line.trim()

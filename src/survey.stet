@@ -60,9 +60,10 @@ pub fn survey(geometry: grants.Readable, net_names: [Text], clearance: Clearance
     }
   }
 
-  // After each answer, the index was seen to hold the geometry that it began with.
+  // Before and after each answer, the index was seen to hold the same geometry.
+  claim before ask { checksum.calls.size == ask.calls.size + 1 }
   claim if succeeds {
-    after ask returned _ { checksum returned _ }
+    checksum.calls.size == ask.calls.size + 1 and checksum never failed
   }
 
   claim if succeeds {
