@@ -42,6 +42,8 @@ test "bad input is refused, and leaves no job" with scenarios {
     expect run_command(plan_command(max_group: 0)).exit_code == 2
     write_file("nets", "GND\nGND\n")
     expect run_command(plan_command()) == refused("nets: line 2: this net is already in the list")
+    write_file("nets", "\n")
+    expect run_command(plan_command()) == refused("nets: there are no nets")
     write_file("nets", "GND\n")
     expect run_command(plan_command())
       == refused("testdata/board.geo: line 3: this net isn't in the net list")
@@ -114,6 +116,8 @@ test "if any result is refused, none is recorded" with scenarios {
       == refused("fails: line 2: this test already has the opposite result")
     expect run_command("record job first odd")
       == refused("odd: result: must be one of the allowed values (pass, fail), on line 2")
+    write_file("cut", "{header}SN1,3,D1,D0 D2,pass\nSN1,2,GND")
+    expect run_command("record job first cut").exit_code == 2
     expect run_command("record job first lost") == refused("lost: no such file or folder")
     expect run_command("record lost first") == refused("lost: no such file or folder")
     expect run_command("record first job").exit_code == 2

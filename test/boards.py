@@ -5,12 +5,14 @@ import io
 import os
 import random
 import subprocess
+from collections import Counter
 from fractions import Fraction
 from itertools import combinations
 
 
-def run(*arguments, exit_code=0):
-    done = subprocess.run([os.environ["PROGRAM"], *map(str, arguments)], capture_output=True, text=True)
+def run(*arguments, exit_code=0, crash_after=""):
+    done = subprocess.run([os.environ["PROGRAM"], *map(str, arguments)], capture_output=True, text=True,
+                          env={**os.environ, "NINDEX_CRASH_AFTER": str(crash_after)})
     assert done.returncode == exit_code, (arguments, done.returncode, done.stderr)
     return done.stdout
 
@@ -49,6 +51,18 @@ def check_board(job, shapes, clearance, max_group, neighbours, shorted):
     lines = run("report", job, exit_code=1 if shorted else 0).splitlines()[:-1]
     reported = [frozenset((line.split()[1], line.split()[3])) for line in lines]
     assert len(reported) == len(shorted) and set(reported) == shorted, (job, lines)
+
+
+def check_crashing_index(job, clearance, max_group, neighbours, crash_after):
+    """Plans the last board again. A net with too many neighbours crashes even a fresh index, so
+    such nets are tested against each other. The other pairs have to be just as before."""
+    run("plan", job, "--board", job, "--nets", "nets", "--geometry", "geometry",
+        "--clearance", clearance, "--max-group", max_group, crash_after=crash_after)
+    counts = Counter(net for pair in neighbours for net in pair)
+    dense = [net for net in counts if counts[net] > crash_after]
+    expected = neighbours | set(map(frozenset, combinations(dense, 2)))
+    planned = [pair for row in waiting_tests(job) for pair in pairs_of(row)]
+    assert len(planned) == len(expected) and set(planned) == expected, (job, set(planned) ^ expected)
 
 
 # The model. A shape is the points within a radius of a convex outline. Two outlines are as far
@@ -99,6 +113,8 @@ def check_random_board(seed):
     odds = rng.choice([0, 0.1, 0.5])
     shorted = {pair for pair in sorted(neighbours, key=sorted) if rng.random() < odds}
     check_board(f"random{seed}", shapes, clearance, rng.randint(1, 9), neighbours, shorted)
+    if seed % 4 == 0:  # Each crash takes a while.
+        check_crashing_index(f"crashing{seed}", clearance, rng.randint(1, 9), neighbours, rng.randint(0, 8))
 
 
 def check_large_board(side):
