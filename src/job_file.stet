@@ -93,8 +93,5 @@ pub proof fn damage_is_refused(saved: [u8], damaged: [u8], at: Size) {
 
   if at >= header_size {
     crc.crc32_shows_change(0, saved[header_size..], at - header_size, damaged[at])
-    prove damaged[header_size..] == saved[header_size..].with_item_at(at - header_size, damaged[at])
-  } else {
-    prove damaged[header_size..] == saved[header_size..]
   }
 }

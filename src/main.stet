@@ -135,8 +135,6 @@ fn record_files(edit job: Job, files: [cli.File], texts: [Text]) {
   claim if succeeds { sheets.has_just_the_rows_read(old job, job) }
 
   for at, text in texts {
-    invariant sheets.has_just_the_rows_read(old job, job)
-
     sheets.record_results(edit job, text) catch e {
       fail match e {
         sheets.BadRow(bad) => refusal(files[at], "line {bad.line}: {bad.problem.message}")

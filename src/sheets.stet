@@ -69,9 +69,7 @@ pub fn waiting_tests(job: Job) -> Text {
     net = job.net_names[entry.test.net]
     cells: List<Text> = [job.board, "{test_number(at)}", net, group_names(job, entry.test), ""]
     prove csv.format_row(cells, 5, ',')
-        == cell(cells[0]) + cell(cells[1]) + cell(cells[2]) + cell(cells[3]) by {
-      unfold csv.format_row(cells, 5, ',') 6
-    }
+      == cell(cells[0]) + cell(cells[1]) + cell(cells[2]) + cell(cells[3])
 
     // A writer for people would mark names such as +5V, and then they wouldn't match the net list.
     csv.add_exact_row(edit sheet, cells, ',', line_ending: :lf)
@@ -109,9 +107,6 @@ fn record_rows(edit job: Job, edit reader: csv.Reader) {
   claim if succeeds { has_just_the_rows_read(old job, job) }
 
   while reader.next() {
-    invariant csv.Reader.next.calls.size == csv.Reader.decode<Row>.calls.size
-    invariant has_just_the_rows_read(old job, job)
-
     record_row(edit job, reader.decode<Row>()) catch Problem(problem) {
       fail BadRow { line: reader.line, problem }
     }
