@@ -43,23 +43,38 @@ The geometry file has one shape on each line, and a line that begins with `#` is
 A track has round ends, and a rectangle is given by two opposite corners. LAYER is a number from 1, or `all` for a via or a through-hole pad. Lengths, including the clearance, are whole micrometres, up to 100 m. Two nets are neighbours if they have copper on the same layer whose edges are at most the clearance apart.
 
 ## What's proved
-- Every net is asked about, and each pair in the index's answers is covered by a test in the job that's saved. Nets that got no answer count as neighbours of each other. Fetching an answer from C is only tested.
+Planning:
+- The index is asked about every net, at the clearance that was given. The list that's used for a net is one that the index returned for it, whole, and a net goes without only after three failed tries.
+- Each pair in those lists is covered by a test in the job that's saved, and so is each pair of nets that both got no list. This proof starts where a list comes back from C.
+- The net names that are accepted are single words, and all differ.
+
+Tests and results:
 - In any job, no group is empty, contains the net that it's tested against, or exceeds the fixture's limit.
 - A failing group of two or more nets always has two retests. Their groups are nonempty, together are exactly the group, and differ in size by at most one.
+- `tests` prints the header and one row for each waiting test, with its board, number, net and whole group, and nothing else.
+- A row is accepted exactly when it repeats a test's board, number, net and group, and doesn't contradict that test's result. Its `pass` or `fail` is recorded against that test. No row is passed over, and no test gets a result that no row gave it. This proof starts from the rows that the CSV library reads, and ends at the changed job, before it's saved.
 - Recording a result loses no test, and changes no other result.
-- A pair is listed as shorted only when a test of exactly that pair failed. If the tester never passes a test that covers a planned pair, a finished job lists that pair.
-- The verdict is clean only when every test has passed.
+
+The report:
+- `report` prints one line for each failed test of a single pair, with those two nets' names, and calls no other pair shorted. Its lines for unexplained failures and its summary are exact too.
+- If the tester never passes a test that covers a planned pair, a finished job lists that pair.
+- If `report` prints its report, it exits with 0 exactly when every test has passed, with 3 exactly when one is waiting, and otherwise with 1.
+
+The job file:
+- The bytes that are saved read back as the same job. If any one of them changes, the file is refused. That leaves out files from before checksums (NOTES.md).
 
 ## What's checked as it runs
 - Each list from the C index holds valid net ids, and never the net itself.
-- A rebuilt index has read the same geometry, going by a checksum.
-- A job file, when it's read, keeps the rules above about groups and retests.
+- After each net, the index still holds the same geometry, going by a checksum.
+- A job file, when it's read, matches its CRC-32, and keeps the rules above about groups and retests. Wider damage than one byte has about one chance in four billion of matching.
 
 ## What's only tested
-- The C index, which is compared with a plain model on random boards. The proofs cover the pairs that it reports, and not that it finds them all.
-- Recovery from the index's crashes. To cause them, set `NINDEX_CRASH_AFTER=N`, and each index crashes once it has found more than N neighbours.
+- The C index and its glue. They're compared with a plain model on random boards, and tried on a dense board and on two neighbours that each have 70,000 others. The proofs cover the pairs that the index reports, and not that it finds them all. A net that got no list relies on its neighbours' lists naming it.
+- Recovery from the index's crashes, in a search, in a rebuild and in the first load. To cause them, set `NINDEX_CRASH_AFTER=N`, and each index crashes once it has found more than N neighbours. test/load_crashes.py kills the index as it loads, and needs Linux's /proc.
 - That each pair is in just one of the first tests.
-- Reading the net list, matching result rows to tests, finding unexplained failures, and the wording of the output and its exit codes.
+- That every net in the net list is read, and that the CSV library turns a results file into the right rows.
+- Reading the command line, and the wording and exit code of a refusal.
+- That `record` saves the job that it changed, or nothing if a row is refused.
 - That a job survives a kill, a power loss or a failing disk, and two commands at once.
 
-The tests include a board of 100,000 nets. One of a million nets and three million pairs took 13 seconds to plan, and under a second for each other command.
+The tests include a board of 100,000 nets. One of a million nets and three million pairs took 10 seconds to plan, and under a second for each other command.
