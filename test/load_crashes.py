@@ -92,9 +92,7 @@ if not os.path.isdir("/proc/self/fd"):
 
 os.mkfifo("pipe")
 
-# A crash in the first load leaves nothing behind, so the same command can be run again.
-expect_no_plan("first", CRASH, exit_code=101, message="killed by signal")
-expect_whole_plan("first", WHOLE, WHOLE, WHOLE)
+expect_whole_plan("first", CRASH, WHOLE, WHOLE, WHOLE)
 
 # The runtime tries a rebuild twice before it fails a call. +5V has two tries left, and once those
 # are gone, GND's list covers it. The call for the checksum then has three more.
