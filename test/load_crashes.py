@@ -13,6 +13,7 @@ import subprocess
 import sys
 import termios
 import time
+from itertools import product
 from pathlib import Path
 
 TESTDATA = Path(__file__).resolve().parent.parent / "testdata"
@@ -93,6 +94,10 @@ if not os.path.isdir("/proc/self/fd"):
 os.mkfifo("pipe")
 
 expect_whole_plan("first", CRASH, WHOLE, WHOLE, WHOLE)
+
+# The plan is the same whichever of the three loads crash, and however often.
+for number, crashes in enumerate(product([0, 1, 3], repeat=3)):
+    expect_whole_plan(f"mixed{number}", *(load for times in crashes for load in [CRASH] * times + [WHOLE]))
 
 # The runtime tries a rebuild twice before it fails a call. +5V has two tries left, and once those
 # are gone, GND's list covers it. The call for the checksum then has three more.
