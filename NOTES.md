@@ -2,7 +2,6 @@
 
 ## Open questions
 - **What if the index crashes on the same net every time?** SPEC.md says to rebuild it and go on. After three tries the planner goes on without that net's list. Nearness is mutual, so the other nets' lists still name it, and the nets that have no list are all tested against each other. That can plan needless tests, but it misses no pair.
-- **Should a crash in the index's first load be retried?** Today it isn't, since Stet can only rebuild an index that has loaded once. `plan` exits with 101 and saves nothing, so it can simply be run again.
 - **What if a group fails and both of its halves pass?** The short may come and go, or small leaks may add up. No pair is reported, since none failed by itself. The report lists the group as unexplained, and the board isn't called clean.
 - **May a test be run again with another result?** Not in the same job. A results file that contradicts a recorded result is refused whole. To test a board again after a repair, plan a new job.
 - **Does the driven net count toward the fixture's limit?** No, only the merged nets do.
@@ -27,6 +26,6 @@
 - Net names are case-sensitive. An empty net list is refused, and so are a repeated name, a net with no copper, and copper for a net that isn't listed.
 - A board that has no neighbouring nets needs no tests, and is clean.
 - A list from the index that has an invalid id, or the net itself, is thrown away and counts as one of the net's three tries.
-- A rebuild that crashes is tried again. If it crashes twice running, that counts as one of the net's three tries.
+- A load of the index that crashes, the first or a rebuild, is tried up to ten times in a row. Those don't count among a net's three tries.
 - Each crash of the index, and each net that got no list, is reported on standard error.
 - No job is saved if the index can't be rebuilt, or if it's rebuilt from a geometry file that has changed.

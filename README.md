@@ -65,7 +65,7 @@ The job file:
 
 ## What's checked as it runs
 - Each list from the C index holds valid net ids, and never the net itself.
-- After each net, the index still holds the same geometry, going by a checksum.
+- Before each search, the index still holds the same geometry, going by a checksum.
 - A job file, when it's read, matches its CRC-32, and keeps the rules above about groups and retests. Wider damage than one byte has about one chance in four billion of matching.
 
 ## What's only tested

@@ -10,13 +10,17 @@ pub type Clearance = Int where 0 <= it <= 100_000_000
 pub foreign type Index
 
 pub port NeighbourIndex {
+  // An index that isn't loaded yet. This runs none of the library's code, so it doesn't crash.
   // A net's id is its position in `net_names`, which has no repeats.
-  Index.load(geometry: grants.Readable, net_names: [Text]) -> Index fails glue.LibraryError
+  Index.new(geometry: grants.Readable, net_names: [Text]) -> Index
+    require net_names.all(name => not name.has(0))
 
-  // A checksum of the geometry file, as it was when this index was last built.
-  Index.checksum(self) readonly -> u64
+  // Reads the geometry file, unless the index is already loaded. Returns a checksum of the file, as
+  // it was when it was read.
+  Index.load(self) -> u64 fails glue.LibraryError
 
-  // Lists the nets whose copper comes within `clearance` of this net's.
+  // Lists the nets whose copper comes within `clearance` of this net's. It crashes if the index
+  // isn't loaded.
   Index.neighbours(self, net: Net, net_count: Size, clearance: Clearance) readonly -> List<Net>
     require net < net_count
     guarded claim result.all(other => other < net_count and other != net)

@@ -2,8 +2,14 @@
 
 const pair_names: List<Text> = "A a B b C c D d E e F f G g H h".words().map(word => copy word)
 
+fn loaded(geometry: grants.Readable, net_names: [Text]) -> Index {
+  index = Index.new(geometry, net_names)
+  _ = index.load()
+  index
+}
+
 test "two nets are neighbours from exactly the clearance that spans their gap" {
-  index = Index.load(grants.readable("testdata/gaps.geo"), pair_names)
+  index = loaded(grants.readable("testdata/gaps.geo"), pair_names)
   for pair, gap in [100, 400, 50, 0, 0, 170, 25] {
     (upper, lower) = (2 * pair, 2 * pair + 1)
     expect index.neighbours(upper, 16, gap) == [lower]
@@ -16,18 +22,18 @@ test "two nets are neighbours from exactly the clearance that spans their gap" {
 }
 
 test "only a through-hole pad is near copper on another layer" {
-  index = Index.load(grants.readable("testdata/gaps.geo"), pair_names)
+  index = loaded(grants.readable("testdata/gaps.geo"), pair_names)
   expect index.neighbours(15, 16, 100_000_000) == [12]
 }
 
 test "distances are exact at the largest coordinates" {
-  index = Index.load(grants.readable("testdata/extremes.geo"), ["A", "B"])
+  index = loaded(grants.readable("testdata/extremes.geo"), ["A", "B"])
   expect index.neighbours(0, 2, 91_421_356).is_empty()
   expect index.neighbours(0, 2, 91_421_357) == [1]
 }
 
 fn refusal(geometry: grants.Readable) -> Text {
-  _ = Index.load(geometry, ["A"]) catch e { return e.message }
+  _ = loaded(geometry, ["A"]) catch e { return e.message }
   "accepted"
 }
 
@@ -46,7 +52,7 @@ test "a bad geometry file is refused, with the place and the reason" {
 }
 
 test "each pad of a grid is near just the pads that are close enough" {
-  index = Index.load(grants.readable("testdata/grid.geo"), List.filled_by(36, net => "N{net}"))
+  index = loaded(grants.readable("testdata/grid.geo"), List.filled_by(36, net => "N{net}"))
   clearance = each(599, 600, 1014, 1015, 1600, 3000, 9000)
   for net in 0..36 {
     var expected = List<Net>()

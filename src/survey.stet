@@ -9,6 +9,9 @@ import ./planning
 // A freshly built index that crashes twice on the same call isn't going to answer it.
 const max_tries = 3
 
+// Nothing can be planned without an index, so a load gets more tries than a search.
+const max_loads = 10
+
 pub data Survey {
   neighbours: List<Set<Net>>,  // By net.
   unanswered: List<Net>,       // The nets that the index never gave a list for.
@@ -25,7 +28,7 @@ pub fn survey(geometry: grants.Readable, net_names: [Text], clearance: Clearance
   }
 
   // The index is built for this board, and is asked about every net at this clearance.
-  claim before NeighbourIndex.load(_, names) { names == net_names }
+  claim before NeighbourIndex.new(_, names) { names == net_names }
   claim before NeighbourIndex.neighbours(clearance: used) { used == clearance }
   claim if succeeds {
     every net in 0..net_names.size { ask(net: net) called }
@@ -60,30 +63,24 @@ pub fn survey(geometry: grants.Readable, net_names: [Text], clearance: Clearance
     }
   }
 
-  // Before and after each answer, the index was seen to hold the same geometry.
-  claim before ask { checksum.calls.size == ask.calls.size + 1 }
-  claim if succeeds {
-    checksum.calls.size == ask.calls.size + 1 and checksum never failed
-  }
+  claim never uses NeighbourIndex.load except [load_once]
 
+  // Every load read the same geometry. Only a load reads it, so all answers are about one board.
   claim if succeeds {
-    every checksum returned a {
-      every checksum returned b { a == b }
+    every load_once returned a {
+      every load_once returned b { a == b }
     }
   }
 
-  // After a crash, the next call on the index builds it again from the file.
-  index = reopen.after_crash(() => Index.load(geometry, net_names))
-  first_checksum = checksum(index)
+  // After a crash, the next call finds a new index in its place, which has yet to be loaded.
+  index = reopen.after_crash(() => Index.new(geometry, net_names))
+  checksum = load(index)
 
   var answers = List<List<Net>?>()
   for net in 0..net_names.size {
     invariant every ask(net: asked) returned answer { asked < net and answers[asked] == answer }
 
-    answers.push(ask(index, net, net_names.size, clearance))
-
-    // A rebuilt index may have read a different board.
-    if checksum(index) != first_checksum { fail IndexLost.geometry_changed }
+    answers.push(ask(index, checksum, net, net_names.size, clearance))
   }
 
   combine(answers)
@@ -94,10 +91,17 @@ spec fn may_list(answer: List<Net>?, net: Net) -> Bool {
 }
 
 // Returns none if the index never gives a list for this net.
-fn ask(index: Index, net: Net, net_count: Size, clearance: Clearance) -> List<Net>? {
+fn ask(index: Index, checksum: u64, net: Net, net_count: Size, clearance: Clearance) -> List<Net>? {
   require net < net_count
-  claim if result is some(list) {
+  claim if succeeds and result is some(list) {
     every other in list { other < net_count and other != net }
+  }
+
+  // Each search follows a load of its own, which found the same geometry as the first.
+  claim before ask_once { last load_once returned loaded and loaded == checksum }
+  claim before ask_once { reload.calls.size == ask_once.calls.size + 1 }
+  claim if succeeds {
+    every load_once returned loaded { loaded == checksum }
   }
 
   // The result is the index's own list for this net, whole.
@@ -105,15 +109,16 @@ fn ask(index: Index, net: Net, net_count: Size, clearance: Clearance) -> List<Ne
     asked == net and used == clearance
   }
 
-  claim if result is some(list) {
+  claim if succeeds and result is some(list) {
     any NeighbourIndex.neighbours returned given { given == list }
   }
 
-  claim if result is none {
+  claim if succeeds and result is none {
     ask_once never returned _ and ask_once.calls.size == max_tries
   }
 
   for _ in 0..max_tries {
+    reload(index, checksum)
     return ask_once(index, net, net_count, clearance) catch _ { continue }
   }
 
@@ -128,17 +133,33 @@ fn ask_once(index: Index, net: Net, net_count: Size, clearance: Clearance) -> Li
   tasks.isolated(() => index.neighbours(net, net_count, clearance))
 }
 
-// This call does no work of its own, so it only fails if the index can't be rebuilt.
-fn checksum(index: Index) -> u64 {
-  claim if succeeds {
-    any NeighbourIndex.checksum returned given { given == result }
-  }
-
-  for _ in 0..max_tries {
-    return tasks.isolated(() => index.checksum()) catch _ { continue }
+// Loads the index for the first time, and returns its checksum. Fails at once if the file is
+// refused.
+fn load(index: Index) -> u64 {
+  for _ in 0..max_loads {
+    return load_once(index) catch tasks.StopReport(_) { continue }
   }
 
   fail IndexLost.not_rebuilt
+}
+
+// Loads the index again if it has crashed. The file was accepted once, so a refusal may not last.
+fn reload(index: Index, checksum: u64) {
+  for _ in 0..max_loads {
+    found = load_once(index) catch _ { continue }
+    if found != checksum { fail IndexLost.geometry_changed }
+    return
+  }
+
+  fail IndexLost.not_rebuilt
+}
+
+fn load_once(index: Index) -> u64 {
+  claim if succeeds {
+    any NeighbourIndex.load returned given { given == result }
+  }
+
+  tasks.isolated(() => index.load())
 }
 
 // Nearness is mutual, so a net with no answer still appears in its neighbours' lists. Only a pair

@@ -21,7 +21,7 @@ type Fault = crash | lists_itself | lists_unknown_net
 type Faulty { fault: Fault, nets: List<Net>, times: Int }
 
 Faulty is NeighbourIndex {
-  forward load, checksum
+  forward new, load
 
   fn neighbours(self, index: Index, net: Net, net_count: Size, clearance: Clearance) -> List<Net> {
     answer = index.neighbours(net, net_count, clearance)
@@ -54,6 +54,6 @@ test "nets that never get an answer count as near each other" {
 }
 
 test "an index that was rebuilt from a different file isn't trusted" {
-  NeighbourIndex.checksum.answer_next(1)
+  NeighbourIndex.load.answer_next(1)
   expect survey_grid() fails IndexLost.geometry_changed
 }

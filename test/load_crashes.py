@@ -74,9 +74,9 @@ def plan(job, *loads):
             os.killpg(planner.pid, signal.SIGKILL)
 
 
-def expect_whole_plan(job, *loads, unanswered=0):
+def expect_whole_plan(job, *loads):
     exit_code, err = plan(job, *loads)
-    assert exit_code == 0 and err.count("gave no list for") == unanswered, (job, exit_code, err)
+    assert exit_code == 0 and "gave no list for" not in err, (job, exit_code, err)
     assert err.count("killed by signal") == len(loads) - 1, (job, err)
     assert Path(job).read_bytes() == (TESTDATA / "checked.job").read_bytes(), job
 
@@ -99,15 +99,16 @@ expect_whole_plan("first", CRASH, WHOLE, WHOLE, WHOLE)
 for number, crashes in enumerate(product([0, 1, 3], repeat=3)):
     expect_whole_plan(f"mixed{number}", *(load for times in crashes for load in [CRASH] * times + [WHOLE]))
 
-# The runtime tries a rebuild twice before it fails a call. +5V has two tries left, and once those
-# are gone, GND's list covers it. The call for the checksum then has three more.
+# A rebuild that crashes costs no net its list. After ten crashes in a row, the planner gives up.
 expect_whole_plan("once", WHOLE, CRASH, WHOLE, WHOLE)
 expect_whole_plan("both", WHOLE, CRASH, WHOLE, CRASH, WHOLE)
-expect_whole_plan("last_try", WHOLE, *[CRASH] * 3, WHOLE, WHOLE)
-expect_whole_plan("no_list", WHOLE, *[CRASH] * 4, WHOLE, WHOLE, unanswered=1)
-expect_whole_plan("last_rebuild", WHOLE, *[CRASH] * 9, WHOLE, WHOLE, unanswered=1)
+expect_whole_plan("three", WHOLE, *[CRASH] * 3, WHOLE, WHOLE)
+expect_whole_plan("four", WHOLE, *[CRASH] * 4, WHOLE, WHOLE)
+expect_whole_plan("last_load", *[CRASH] * 9, WHOLE, WHOLE, WHOLE)
+expect_whole_plan("last_rebuild", WHOLE, *[CRASH] * 9, WHOLE, WHOLE)
+expect_no_plan("never", *[CRASH] * 10, exit_code=2, message="couldn't be rebuilt")
 expect_no_plan("lost", WHOLE, *[CRASH] * 10, exit_code=2, message="couldn't be rebuilt")
 
-# A changed file is noticed whichever call rebuilds the index.
+# A changed file is noticed however many rebuilds crashed before it was read.
 expect_no_plan("moved", WHOLE, CRASH, MOVED, exit_code=2, message="the file changed")
 expect_no_plan("moved_late", WHOLE, *[CRASH] * 4, MOVED, exit_code=2, message="the file changed")
