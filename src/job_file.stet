@@ -36,6 +36,9 @@ pub fn load(path: Path) -> Job {
 pub fn change<E>(path: Path, apply: readonly fn(edit Job) fails E) -> Job {
   var changed: Job? = none
   io.update(path, saved => {
+    // A damaged file is never saved again with a new checksum.
+    claim if succeeds { saved is some(was) and decode(was) is not none }
+
     // What's saved reads back as the job that's returned.
     claim if succeeds { changed is some(kept) and decode(result) == kept }
 

@@ -43,6 +43,9 @@ Plan is cli.Cli {
 // Only a whole job, with its checksum, is ever written.
 claim never uses files except [files.read, job_file.create, job_file.change]
 
+// Nothing else is printed beside a sheet or a report.
+claim never uses Stdout except [plan, print_tests, record, print_report, cli.read, cli.report]
+
 // A message for the user, which names the file that it's about.
 type Refusal { message: Text }
 
@@ -133,6 +136,7 @@ fn record_files(edit job: Job, files: [cli.File], texts: [Text]) {
   }
 
   claim if succeeds { sheets.has_just_the_rows_read(old job, job) }
+  claim if fails { sheets.record_results failed }
 
   for at, text in texts {
     sheets.record_results(edit job, text) catch e {
@@ -183,6 +187,17 @@ fn print_report(file: cli.File) -> u8 {
 
 // Returns the exit code.
 fn run(command: Command) -> u8 {
+  // Each command does its own job, and nothing else.
+  claim plan.calls.size + print_tests.calls.size + record.calls.size + print_report.calls.size == 1
+  claim if succeeds {
+    match command {
+      :plan(file, options) => plan(file, options) returned _ and result == 0
+      :tests(file) => print_tests(file) returned _ and result == 0
+      :record(file, results) => record(file, results) returned _ and result == 0
+      :report(file) => last print_report(file) returned code and result == code
+    }
+  }
+
   match command {
     :plan(file, options) => plan(file, options)
     :tests(file) => print_tests(file)
@@ -194,6 +209,9 @@ fn run(command: Command) -> u8 {
 }
 
 fn main() -> u8 {
+  claim before run(command) { last cli.read<Command> returned given and given == command }
+  claim every run returned code { result == code }
+
   command = cli.read<Command>("shorts") catch e { return cli.report(e) }
   run(command) catch e {
     message = match e {

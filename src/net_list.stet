@@ -32,6 +32,9 @@ pub fn parse(text: Str) -> List<Text> {
 }
 
 pub fn is_word(text: Str) -> Bool {
+  // Spaces separate the names in a group, and a report has one line for each short.
+  claim if result { text.size > 0 and not text.has(' ') and not text.has('\n') }
+
   not text.is_empty() and not text.chars.any(c => c.is_space() or c.is_unsafe_to_print())
 }
 

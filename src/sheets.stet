@@ -86,6 +86,10 @@ pub fn record_results(edit job: Job, sheet: Str) {
     record_rows returned _ and has_just_the_rows_read(old job, job)
   }
 
+  claim if fails {
+    csv.named_reader failed or record_rows failed or fails BadRow { problem: :no_header, .. }
+  }
+
   var reader = csv.named_reader(sheet, ',')
   if not csv.column_names<Row>().all(column => reader.names.has(column)) {
     fail BadRow { line: 1, problem: :no_header }
@@ -105,6 +109,11 @@ fn record_rows(edit job: Job, edit reader: csv.Reader) {
   }
 
   claim if succeeds { has_just_the_rows_read(old job, job) }
+
+  // A sheet is only refused for a row that can't be read, or that `record_row` refuses.
+  claim if fails {
+    csv.Reader.next failed or csv.Reader.decode<Row> failed or record_row failed
+  }
 
   while reader.next() {
     record_row(edit job, reader.decode<Row>()) catch Problem(problem) {

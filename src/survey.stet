@@ -113,9 +113,7 @@ fn ask(index: Index, checksum: u64, net: Net, net_count: Size, clearance: Cleara
     any NeighbourIndex.neighbours returned given { given == list }
   }
 
-  claim if succeeds and result is none {
-    ask_once never returned _ and ask_once.calls.size == max_tries
-  }
+  claim if succeeds and result is none { ask_once never returned _ and ask_once.calls.size == 3 }
 
   for _ in 0..max_tries {
     reload(index, checksum)
@@ -126,8 +124,9 @@ fn ask(index: Index, checksum: u64, net: Net, net_count: Size, clearance: Cleara
 }
 
 // A crash is a panic of the call that it interrupts, and so is a list that breaks the port's
-// guarded claim. Either makes this fail.
-fn ask_once(index: Index, net: Net, net_count: Size, clearance: Clearance) -> List<Net> {
+// guarded claim. Either makes this fail, and nothing else may, such as a list that seems too long.
+fn ask_once(index: Index, net: Net, net_count: Size, clearance: Clearance) -> List<Net>
+    fails tasks.StopReport {
   require net < net_count
 
   tasks.isolated(() => index.neighbours(net, net_count, clearance))
