@@ -1,11 +1,13 @@
 # Notes
 
 ## Open questions
-- **What if the index crashes on the same net every time?** SPEC.md says to rebuild it and go on. After three tries the planner goes on without that net's list. Nearness is mutual, so the other nets' lists still name it, and the nets that have no list are all tested against each other. That can plan needless tests, but it misses no pair.
+- **What if the index crashes on the same net every time?** SPEC.md says to rebuild it and go on. After three tries the planner goes on without that net's list. Nearness is mutual, so the other nets' lists still name it, and the nets that have no list are all tested against each other. That misses no pair, but the needless ones grow with the square of such nets: a board with 760 neighbouring pairs and 324 of those nets gets tests for 52,474 pairs. Each of them also costs three rebuilds. The alternative is to refuse the board beyond some number of them.
 - **What if a group fails and both of its halves pass?** The short may come and go, or small leaks may add up. No pair is reported, since none failed by itself. The report lists the group as unexplained, and the board isn't called clean.
 - **May a test be run again with another result?** Not in the same job. A results file that contradicts a recorded result is refused whole. To test a board again after a repair, plan a new job.
+- **Should a new job refuse the results of an earlier one with the same serial number?** Today it accepts them, since the rows match. So after a repair, recording an old file by mistake passes tests that weren't run on the repaired board, which can then be called clean. Until that's decided, give each job a serial of its own, such as SN1-R1. The alternative is a column that identifies the job, which the tester would have to send back.
+- **Should the geometry file have to show that it's complete?** One that was cut short is accepted if its last line still reads as a shape and every net has some copper. The pairs that depend on the lost part are then never tested. The alternative is to require a last line such as `end`, which the shop's export would have to write.
 - **Does the driven net count toward the fixture's limit?** No, only the merged nets do.
-- **Should a job file from before checksums be trusted?** It's still read, since it may hold hours of results, and its next `record` gives it a checksum. Until then, damage is only noticed if it breaks a rule about groups or retests, or leaves a group with a repeated net or out of order.
+- **Should a job file from before checksums be trusted?** It's still read, since it may hold hours of results, and its next `record` gives it a checksum. Until then, damage is only noticed if it breaks a rule about groups or retests, or leaves a group with a repeated net or out of order. In the sample job, 179 of the 680 single flipped bits go unnoticed. Some of them lose a pair, and `record` then gives the damaged job a checksum. The alternative is to refuse these files, once no such job is in progress.
 
 ## Rules that must always hold
 1. No pair of neighbours that the index reports is left out of the tests.
@@ -29,3 +31,5 @@
 - A load of the index that crashes, the first or a rebuild, is tried up to ten times in a row. Those don't count among a net's three tries.
 - Each crash of the index, and each net that got no list, is reported on standard error.
 - No job is saved if the index can't be rebuilt, or if it's rebuilt from a geometry file that has changed.
+- Each rebuild opens the geometry file again. So it can't be standard input, and with a named pipe, `plan` waits until the board is written to it again.
+- If `plan` or `record` can't print its summary, it exits with 101, but the job has been saved.

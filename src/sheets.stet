@@ -3,7 +3,7 @@ import csv
 import ./groups { Net, Test }
 import ./jobs { Job, Outcome }
 
-// A row repeats the whole test, so that a result for another board or another plan is noticed.
+// A row repeats the whole test, so that a result for another board or a different test is noticed.
 pub data Row { board: Text, test: Int, net: Text, group: Text, result: Outcome? }
 
 Row is csv.Csv
