@@ -79,6 +79,12 @@ pub fn survey(geometry: grants.Readable, net_names: [Text], clearance: Clearance
   var answers = List<List<Net>?>()
   for net in 0..net_names.size {
     invariant every ask(net: asked) returned answer { asked < net and answers[asked] == answer }
+    invariant every load_once returned loaded { loaded == checksum }
+    invariant answers.size == net and every asked, answer in answers {
+      if answer is some(list) {
+        every other in list { other < net_names.size and other != asked }
+      }
+    }
 
     answers.push(ask(index, checksum, net, net_names.size, clearance))
   }
@@ -135,6 +141,10 @@ fn ask_once(index: Index, net: Net, net_count: Size, clearance: Clearance) -> Li
 // Loads the index for the first time, and returns its checksum. Fails at once if the file is
 // refused.
 fn load(index: Index) -> u64 {
+  claim if succeeds {
+    every load_once returned loaded { loaded == result }
+  }
+
   for _ in 0..max_loads {
     return load_once(index) catch tasks.StopReport(_) { continue }
   }
