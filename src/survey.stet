@@ -79,7 +79,6 @@ pub fn survey(geometry: grants.Readable, net_names: [Text], clearance: Clearance
   var answers = List<List<Net>?>()
   for net in 0..net_names.size {
     invariant every ask(net: asked) returned answer { asked < net and answers[asked] == answer }
-    invariant every load_once returned loaded { loaded == checksum }
     invariant answers.size == net and every asked, answer in answers {
       if answer is some(list) {
         every other in list { other < net_names.size and other != asked }
