@@ -70,7 +70,7 @@ The job file:
 
 ## What's only tested
 - The C index and its glue. They're compared with a plain model on random boards, and tried on a dense board and on two neighbours that each have 70,000 others. The proofs cover the pairs that the index reports, and not that it finds them all. A net that got no list relies on its neighbours' lists naming it.
-- Recovery from the index's crashes, in a search, in a rebuild and in the first load. To cause them, set `NINDEX_CRASH_AFTER=N`, and each index crashes once it has found more than N neighbours. test/load_crashes.py kills the index as it loads, and needs Linux's /proc.
+- Recovery from the index's crashes, in a search, in a rebuild and in the first load. To cause them, set `NINDEX_CRASH_AFTER=N`, and each index crashes once it has found more than N neighbours. test/load_crashes.py kills the index as it opens the geometry, and needs Linux's file leases.
 - That each pair is in just one of the first tests, and that `plan` reads the net list and the geometry from the files that were named.
 - That every net in the net list is read, and that the CSV library turns a results file into the right rows.
 - Reading the command line, and the wording and exit code of a refusal.

@@ -4,9 +4,9 @@
 set -eu
 cp "$(dirname "$0")"/../testdata/board.* .
 
-# plan JOB CRASH_AFTER GEOMETRY
+# plan JOB CRASH_AFTER
 plan() {
-  NINDEX_CRASH_AFTER=$2 "$PROGRAM" plan "$1" --board SN1 --nets board.nets --geometry "$3" \
+  NINDEX_CRASH_AFTER=$2 "$PROGRAM" plan "$1" --board SN1 --nets board.nets --geometry board.geo \
     --clearance 200 --max-group 4 > out 2> err
 }
 
@@ -21,45 +21,23 @@ pairs() {
   }' | sort
 }
 
-plan calm '' board.geo
+plan calm ''
 pairs calm > expected
 test "$(wc -l < expected)" -eq 7
 
 echo 'A rebuilt index answers, so the plan is the same.'
-plan rebuilt 5 board.geo
+plan rebuilt 5
 expect_error 'killed by signal'
 cmp calm rebuilt
 
 echo 'GND and D1 crash even a fresh index, and the same pairs are covered.'
-plan dense 2 board.geo
+plan dense 2
 expect_error 'no list for GND'
 expect_error 'no list for D1'
 pairs dense | diff expected -
 
 echo 'Every net that has a neighbour crashes it, so those six are all tested against each other.'
-plan hopeless 0 board.geo
+plan hopeless 0
 pairs hopeless > all
 test "$(wc -l < all)" -eq 15
 test -z "$(comm -23 expected all)"
-
-# Plans from a named pipe, which holds the sample board at first, and the file $1 after the crash.
-expect_refusal_when_rebuilt_from() {
-  rm -f pipe err
-  mkfifo pipe
-  timeout 60 sh -c 'cat board.geo > pipe
-    until grep -qs "killed by signal" err; do sleep 0.05; done
-    while :; do cat "$0" > pipe; sleep 0.05; done' "$1" &
-  writer=$!
-  code=0
-  plan refused 5 pipe || code=$?
-  kill "$writer"
-  wait "$writer" || true
-  expect_error "$2"
-  test "$code" -eq 2
-  test ! -e refused
-}
-
-echo 'No plan is made from two different boards, or once the index is lost.'
-sed 's/8000/4000/' board.geo > moved.geo
-expect_refusal_when_rebuilt_from moved.geo 'pipe: the file changed while the board was being planned'
-expect_refusal_when_rebuilt_from board.nets "pipe: the neighbour index crashed, and couldn't be rebuilt"

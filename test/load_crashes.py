@@ -1,17 +1,17 @@
 #!/usr/bin/env python3
 """Crashes the real index while it's loading, both the first time and in rebuilds.
 
-The geometry comes through a named pipe, so each load can be given the whole file, or be killed
-partway. With NINDEX_CRASH_AFTER=5, the sample board needs a rebuild at +5V and another at D1.
+This script holds a lease on the geometry file, which makes each load wait as it opens the file. The
+load can then be given any contents, or be killed. With NINDEX_CRASH_AFTER=5, the sample board needs
+a rebuild at +5V and another at D1.
 """
 import contextlib
 import fcntl
-import glob
 import os
+import re
 import signal
 import subprocess
 import sys
-import termios
 import time
 from itertools import product
 from pathlib import Path
@@ -29,49 +29,59 @@ def wait_until(is_done):
         time.sleep(0.01)
 
 
-def readers(session):
-    """The planner's processes that have the pipe open."""
+def take_lease(file):
+    """Returns false while another process has the file open, or is opening it."""
+    with contextlib.suppress(BlockingIOError):
+        fcntl.fcntl(file, fcntl.F_SETLEASE, fcntl.F_WRLCK)
+        return True
+    return False
+
+
+def loaders(session):
+    """The planner's processes that are waiting for a lease."""
+    pids = re.findall(r"-> LEASE +BREAKER +\w+ +(\d+)", Path("/proc/locks").read_text())
     found = set()
-    for file in glob.glob("/proc/[0-9]*/fd/*"):
-        pid = int(file.split("/")[2])
-        with contextlib.suppress(OSError):  # The process has just ended, or closed that file.
-            if os.getsid(pid) == session and os.path.samefile(file, "pipe"):
+    for pid in map(int, pids):
+        with contextlib.suppress(ProcessLookupError):
+            if pid and os.getsid(pid) == session:
                 found.add(pid)
     return found
 
 
-def feed(planner, loads):
-    pipe = None
+def feed(planner, file, loads):
     for geometry in loads:
-        # It stays open after a crash, so that the next load can't take it for an empty file.
-        pipe = pipe or open("pipe", "r+b", buffering=0)
-        pipe.write(geometry or WHOLE[:len(WHOLE) // 2])
-        wait_until(lambda: not any(fcntl.ioctl(pipe, termios.FIONREAD, bytes(4))))
+        wait_until(lambda: loaders(planner.pid))
+        [index] = loaders(planner.pid)
 
-        [index] = readers(planner.pid)
+        # The planner is paused until the lease is back, so that its next load can't slip past.
+        planner.send_signal(signal.SIGSTOP)
+        os.waitpid(planner.pid, os.WUNTRACED)
         if geometry is CRASH:
             os.kill(index, signal.SIGKILL)
-            # Until its last thread has gone, it could take the next load's bytes.
-            wait_until(lambda: not os.path.exists(f"/proc/{index}"))
         else:
-            pipe.close()
-            pipe = None
-            wait_until(lambda: index not in readers(planner.pid))
+            file.truncate(0)
+            os.pwrite(file.fileno(), geometry, 0)
+        fcntl.fcntl(file, fcntl.F_SETLEASE, fcntl.F_UNLCK)
+        wait_until(lambda: take_lease(file))
+        planner.send_signal(signal.SIGCONT)
 
 
 def plan(job, *loads):
     """Returns the exit code and standard error. It fails unless there are exactly these loads."""
     command = [os.environ["PROGRAM"], "plan", job, "--board", "SN1", "--nets", TESTDATA / "board.nets",
-               "--geometry", "pipe", "--clearance", "200", "--max-group", "4"]
-    with open("err", "w") as err:
+               "--geometry", f"{job}.geo", "--clearance", "200", "--max-group", "4"]
+    with open(f"{job}.geo", "wb") as file, open("err", "w") as err:
+        wait_until(lambda: take_lease(file))
         planner = subprocess.Popen(command, env={**os.environ, "NINDEX_CRASH_AFTER": "5"},
                                    stdout=subprocess.DEVNULL, stderr=err, start_new_session=True)
-    try:
-        feed(planner, loads)
-        return planner.wait(60), Path("err").read_text()
-    finally:
-        if planner.poll() is None:
-            os.killpg(planner.pid, signal.SIGKILL)
+        try:
+            feed(planner, file, loads)
+            wait_until(lambda: planner.poll() is not None or loaders(planner.pid))
+            assert planner.returncode is not None, (job, "there was another load")
+            return planner.returncode, Path("err").read_text()
+        finally:
+            if planner.poll() is None:
+                os.killpg(planner.pid, signal.SIGKILL)
 
 
 def expect_whole_plan(job, *loads):
@@ -87,11 +97,11 @@ def expect_no_plan(job, *loads, exit_code, message):
     assert not os.path.exists(job), job
 
 
-if not os.path.isdir("/proc/self/fd"):
-    Path(os.environ["SKIP_FILE"]).write_text("it needs /proc to find the index's process")
+if not os.path.exists("/proc/locks"):
+    Path(os.environ["SKIP_FILE"]).write_text("it needs Linux's leases to hold up the index's loads")
     sys.exit()
 
-os.mkfifo("pipe")
+signal.signal(signal.SIGIO, signal.SIG_IGN)  # A lease's holder gets this when someone has to wait.
 
 expect_whole_plan("first", CRASH, WHOLE, WHOLE, WHOLE)
 
@@ -112,3 +122,9 @@ expect_no_plan("lost", WHOLE, *[CRASH] * 10, exit_code=2, message="couldn't be r
 # A changed file is noticed however many rebuilds crashed before it was read.
 expect_no_plan("moved", WHOLE, CRASH, MOVED, exit_code=2, message="the file changed")
 expect_no_plan("moved_late", WHOLE, *[CRASH] * 4, MOVED, exit_code=2, message="the file changed")
+
+# No plan is made from two different boards, or once the file is no longer accepted.
+expect_no_plan("changed", WHOLE, MOVED, exit_code=2,
+               message="changed.geo: the file changed while the board was being planned")
+expect_no_plan("spoiled", WHOLE, *[(TESTDATA / "board.nets").read_bytes()] * 10, exit_code=2,
+               message="spoiled.geo: the neighbour index crashed, and couldn't be rebuilt")
