@@ -1,0 +1,41 @@
+#!/usr/bin/env python3
+"""Tries the built program on geometry files that mustn't be planned from, and on some that may."""
+import os
+import subprocess
+from pathlib import Path
+
+PADS = b"round A all 0 0 300\nround B all 450 0 300\nround C all 5000 0 300\n"
+TRACK_B = b"track B 2 0 2000 5000 2000 100\n"
+TRACK_C = b"track C 2 0 2250 5000 2250 100\n"
+
+
+def plan(geometry):
+    """Returns the job's bytes, or else the message of a refusal, which has to leave nothing behind."""
+    before = set(os.listdir())
+    done = subprocess.run([os.environ["PROGRAM"], "plan", "job", "--board", "SN1", "--nets", "nets",
+                           "--geometry", geometry, "--clearance", "200", "--max-group", "4"],
+                          capture_output=True, timeout=30)
+    if done.returncode == 0:
+        job = Path("job").read_bytes()
+        os.remove("job")
+        return job
+    assert (done.returncode, done.stdout, set(os.listdir())) == (2, b"", before), done
+    return done.stderr.decode(errors="replace")
+
+
+def plan_from(contents):
+    Path("b.geo").write_bytes(contents)
+    return plan("b.geo")
+
+
+def expect_refusal(outcome, *words):
+    assert isinstance(outcome, str) and all(word in outcome for word in words), (outcome, words)
+
+
+def check_end_line():
+    # Every net has copper, but the track that brings C near B is lost.
+    expect_refusal(plan_from(PADS + TRACK_B), "b.geo: ", "incomplete")
+
+
+Path("nets").write_text("A\nB\nC\n")
+check_end_line()
