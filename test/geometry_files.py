@@ -37,5 +37,28 @@ def check_end_line():
     expect_refusal(plan_from(PADS + TRACK_B), "b.geo: ", "incomplete")
 
 
+def check_every_cut(through_end, after_end):
+    """Cuts a file at each byte. Until its end line is whole it's refused, and then it gives the
+    same job as the whole file."""
+    whole = through_end + after_end
+    for size in range(len(through_end)):
+        outcome = plan_from(whole[:size])
+        assert isinstance(outcome, str), f"a job was planned from {whole[:size]}"
+        *lines, last_line = whole[:size].split(b"\n")
+        if not (last_line and f"b.geo: line {len(lines) + 1}: " in outcome):
+            expect_refusal(outcome, "b.geo: ", "incomplete")
+
+    job = plan_from(whole)
+    assert isinstance(job, bytes), job
+    for size in range(len(through_end), len(whole)):
+        assert plan_from(whole[:size]) == job, whole[:size]
+
+
 Path("nets").write_text("A\nB\nC\n")
+check_every_cut(PADS + TRACK_B + TRACK_C + b"end", b"\n\n# exported in full\n")
 check_end_line()
+
+# Here a cut can leave the word as the last one of a comment or a shape, or make a pad too small.
+Path("nets").write_text("GND\nend\n")
+check_every_cut(b"\xef\xbb\xbfround GND 1 0 0 300\r\nround end 1 9000 0 300\r\n# end of the pads\r\n\r\n"
+                b"rect end 2 0 0 10 10\r\nround end 1 450 0 300\r\n\t end", b" \r\n# end\r\n")
