@@ -5,7 +5,6 @@
 - **What if a group fails and both of its halves pass?** The short may come and go, or small leaks may add up. No pair is reported, since none failed by itself. The report lists the group as unexplained, and the board isn't called clean.
 - **May a test be run again with another result?** Not in the same job. A results file that contradicts a recorded result is refused whole. To test a board again after a repair, plan a new job.
 - **Should a new job refuse the results of an earlier one with the same serial number?** Today it accepts them, since the rows match. So after a repair, recording an old file by mistake passes tests that weren't run on the repaired board, which can then be called clean. Until that's decided, give each job a serial of its own, such as SN1-R1. The alternative is a column that identifies the job, which the tester would have to send back.
-- **Should the geometry file have to show that it's complete?** One that was cut short is accepted if its last line still reads as a shape and every net has some copper. The pairs that depend on the lost part are then never tested. The alternative is to require a last line such as `end`, which the shop's export would have to write.
 - **Does the driven net count toward the fixture's limit?** No, only the merged nets do.
 - **Should a job file from before checksums be trusted?** It's still read, since it may hold hours of results, and its next `record` gives it a checksum. Until then, damage is only noticed if it breaks a rule about groups or retests, or leaves a group with a repeated net or out of order. In the sample job, 179 of the 680 single flipped bits go unnoticed. Some of them lose a pair, and `record` then gives the damaged job a checksum. The alternative is to refuse these files, once no such job is in progress.
 
@@ -18,6 +17,7 @@
 6. A board is never called clean while a test has failed or is still to be run.
 7. A crash, of the index or of the planner, never loses a pair or a recorded result.
 8. A job file that fails its checksum is refused, and left as it is.
+9. A geometry file that has lost its end, wherever it was cut, never gives a job with fewer pairs than the whole file.
 
 ## Other rules
 - Each pair of neighbours is in one first test. The net with more neighbours drives, or the earlier one in the net list if they tie.
@@ -26,6 +26,8 @@
 - A result has to repeat its test's board, number, net and group exactly. If any row is refused, nothing from that `record` command is kept.
 - A row with an empty result is skipped, and so is a result that's already recorded. Extra columns are ignored.
 - Net names are case-sensitive. An empty net list is refused, and so are a repeated name, a net with no copper, and copper for a net that isn't listed.
+- The geometry's `end` is in lower case, may have blanks around it, and needs no line ending. Anything after it but blank lines and comments, even a second `end`, is refused with its line number. A net may be named `end`, and the net list has no end line.
+- A geometry file is refused for its first malformed line, even one that a cut left, or else as incomplete, and only then for a net with no copper.
 - A board that has no neighbouring nets needs no tests, and is clean.
 - A list from the index that has an invalid id, or the net itself, is thrown away and counts as one of the net's three tries.
 - A load of the index that crashes, the first or a rebuild, is tried up to ten times in a row. Those don't count among a net's three tries.

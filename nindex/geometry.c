@@ -57,7 +57,7 @@ static const char *read_shape(char **words, int count, const NamedNet *nets, siz
   *shape = (Shape){.is_rect = count == 7 && strcmp(words[0], "rect") == 0, .layer = ALL_LAYERS};
   if (!is_track && !is_round && !shape->is_rect) {
     return "expected track NET LAYER X1 Y1 X2 Y2 WIDTH, round NET LAYER X Y DIAMETER"
-           " or rect NET LAYER X1 Y1 X2 Y2";
+           " or rect NET LAYER X1 Y1 X2 Y2, or else just end";
   }
 
   NamedNet wanted = {words[1], 0};
@@ -101,6 +101,7 @@ static int read_shapes(Geometry *geometry, FILE *file, const NamedNet *nets, Geo
   size_t line_room = 0, shape_room = 0, line_number = 0;
   ssize_t size;
   const char *problem = NULL;
+  int has_ended = 0;
   while (!problem && (size = getline(&line, &line_room, file)) >= 0) {
     line_number++;
     geometry->checksum = add_to_checksum(geometry->checksum, line, (size_t)size);
@@ -112,6 +113,15 @@ static int read_shapes(Geometry *geometry, FILE *file, const NamedNet *nets, Geo
     int has_byte_order_mark = line_number == 1 && strncmp(line, "\xef\xbb\xbf", 3) == 0;
     int count = split_words(line + (has_byte_order_mark ? 3 : 0), words);
     if (count == 0 || words[0][0] == '#') continue;
+    if (has_ended) {
+      problem = "only blank lines and comments may follow the end line";
+      break;
+    }
+    if (count == 1 && strcmp(words[0], "end") == 0) {
+      has_ended = 1;
+      continue;
+    }
+
     if (geometry->shape_count == shape_room) {
       shape_room = 2 * shape_room + 64;
       geometry->shapes = reallocate(geometry->shapes, shape_room, sizeof(Shape));
@@ -120,14 +130,15 @@ static int read_shapes(Geometry *geometry, FILE *file, const NamedNet *nets, Geo
     problem = read_shape(words, count, nets, geometry->net_count, shape);
   }
 
-  int is_whole = !problem && feof(file) && !ferror(file);
+  int is_read = !problem && feof(file) && !ferror(file);
   if (problem) *error = (GeometryError){.message = problem, .line = line_number};
-  else if (!is_whole) *error = (GeometryError){.message = strerror(errno)};
+  else if (!is_read) *error = (GeometryError){.message = strerror(errno)};
+  else if (!has_ended) *error = (GeometryError){.message = "this file is incomplete: it has no end line"};
   free(line);
-  return is_whole;
+  return is_read && has_ended;
 }
 
-/* A net with no copper would never be tested, and most likely means that the file is incomplete. */
+/* A net with no copper would never be tested, and most likely means that the export left it out. */
 static int group_by_net(Geometry *geometry, const char *const *names, GeometryError *error) {
   size_t at = 0;
   qsort(geometry->shapes, geometry->shape_count, sizeof(Shape), by_net);

@@ -31,6 +31,7 @@ def check_board(job, shapes, clearance, max_group, neighbours, shorted):
         file.writelines(net + "\n" for net in sorted({shape[1] for shape in shapes}))
     with open("geometry", "w") as file:
         file.writelines(" ".join(map(str, shape)) + "\n" for shape in shapes)
+        file.write("end\n")
     run("plan", job, "--board", job, "--nets", "nets", "--geometry", "geometry",
         "--clearance", clearance, "--max-group", max_group)
 

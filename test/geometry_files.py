@@ -10,7 +10,8 @@ TRACK_C = b"track C 2 0 2250 5000 2250 100\n"
 
 
 def plan(geometry):
-    """Returns the job's bytes, or else the message of a refusal, which has to leave nothing behind."""
+    """Returns the summary and the job, as bytes, or else the message of a refusal, which has to
+    leave nothing behind."""
     before = set(os.listdir())
     done = subprocess.run([os.environ["PROGRAM"], "plan", "job", "--board", "SN1", "--nets", "nets",
                            "--geometry", geometry, "--clearance", "200", "--max-group", "4"],
@@ -18,7 +19,7 @@ def plan(geometry):
     if done.returncode == 0:
         job = Path("job").read_bytes()
         os.remove("job")
-        return job
+        return done.stdout + job
     assert (done.returncode, done.stdout, set(os.listdir())) == (2, b"", before), done
     return done.stderr.decode(errors="replace")
 
@@ -32,12 +33,27 @@ def expect_refusal(outcome, *words):
     assert isinstance(outcome, str) and all(word in outcome for word in words), (outcome, words)
 
 
+def expect_job(outcome, summary):
+    assert isinstance(outcome, bytes) and outcome.startswith(summary), (outcome, summary)
+
+
 def check_end_line():
     # Every net has copper, but the track that brings C near B is lost.
     expect_refusal(plan_from(PADS + TRACK_B), "b.geo: ", "incomplete")
 
+    # C has no copper, but that's only reported of a whole file.
+    without_c = b"round A all 0 0 300\nround B all 450 0 300\n"
+    expect_refusal(plan_from(without_c + b"# end\n"), "b.geo: ", "incomplete")
+    expect_refusal(plan_from(without_c + b"end\n"), "b.geo: net C: it has no copper")
 
-def check_every_cut(through_end, after_end):
+    for not_the_end in (b"END", b"End", b"en", b"ends", b"end end", b"end # done", b"end#", b"end\0"):
+        expect_refusal(plan_from(PADS + not_the_end + b"\n"), "b.geo: line 4: ")
+    for extra in (b"end", b"x", b"\0", TRACK_B + TRACK_C + b"end\n"):
+        expect_refusal(plan_from(PADS + b"end\n" + extra), "b.geo: line 5: ")
+        expect_refusal(plan_from(PADS + b"end\n\n # fine\n" + extra), "b.geo: line 7: ")
+
+
+def check_every_cut(through_end, after_end, summary):
     """Cuts a file at each byte. Until its end line is whole it's refused, and then it gives the
     same job as the whole file."""
     whole = through_end + after_end
@@ -49,16 +65,20 @@ def check_every_cut(through_end, after_end):
             expect_refusal(outcome, "b.geo: ", "incomplete")
 
     job = plan_from(whole)
-    assert isinstance(job, bytes), job
+    expect_job(job, summary)
     for size in range(len(through_end), len(whole)):
         assert plan_from(whole[:size]) == job, whole[:size]
 
 
 Path("nets").write_text("A\nB\nC\n")
-check_every_cut(PADS + TRACK_B + TRACK_C + b"end", b"\n\n# exported in full\n")
+check_every_cut(PADS + TRACK_B + TRACK_C + b"end", b"\n\n# exported in full\n",
+                b"SN1: planned 1 test for 2 pairs of nets\n")
 check_end_line()
 
 # Here a cut can leave the word as the last one of a comment or a shape, or make a pad too small.
 Path("nets").write_text("GND\nend\n")
 check_every_cut(b"\xef\xbb\xbfround GND 1 0 0 300\r\nround end 1 9000 0 300\r\n# end of the pads\r\n\r\n"
-                b"rect end 2 0 0 10 10\r\nround end 1 450 0 300\r\n\t end", b" \r\n# end\r\n")
+                b"rect end 2 0 0 10 10\r\nround end 1 450 0 300\r\n\t end", b" \r\n# end\r\n",
+                b"SN1: planned 1 test for 1 pair of nets\n")
+expect_job(plan_from(b"round end 1 0 0 300\r\nround GND 1 450 0 300\r\n  end "),
+           b"SN1: planned 1 test for 1 pair of nets\n")

@@ -87,7 +87,7 @@ def plan(job, *loads):
 def expect_whole_plan(job, *loads):
     exit_code, err = plan(job, *loads)
     assert exit_code == 0 and "gave no list for" not in err, (job, exit_code, err)
-    assert err.count("killed by signal") == len(loads) - 1, (job, err)
+    assert err.count("killed by signal") == 2 + loads.count(CRASH), (job, err)
     assert Path(job).read_bytes() == (TESTDATA / "checked.job").read_bytes(), job
 
 
@@ -122,6 +122,9 @@ expect_no_plan("lost", WHOLE, *[CRASH] * 10, exit_code=2, message="couldn't be r
 # A changed file is noticed however many rebuilds crashed before it was read.
 expect_no_plan("moved", WHOLE, CRASH, MOVED, exit_code=2, message="the file changed")
 expect_no_plan("moved_late", WHOLE, *[CRASH] * 4, MOVED, exit_code=2, message="the file changed")
+
+# A rebuild doesn't use a file that has lost its end, as one does while it's being written again.
+expect_whole_plan("rewritten", WHOLE, WHOLE.removesuffix(b"end\n"), WHOLE, WHOLE)
 
 # No plan is made from two different boards, or once the file is no longer accepted.
 expect_no_plan("changed", WHOLE, MOVED, exit_code=2,

@@ -6,3 +6,4 @@ track D0    1   3000  1200  3000  9000  150
 track D1    1   3300  1200  3300  9000  150
 track D2    1   3600  1200  3600  9000  150
 round RESET all 8000  5000  1200
+end

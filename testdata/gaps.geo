@@ -24,3 +24,4 @@ track g 3 600600 -900 600600 900 150
 # The same place on different layers: never near
 round H 1 700000 0 500
 round h 2 700000 0 500
+end

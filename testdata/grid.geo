@@ -35,3 +35,4 @@ round N32 1 2000 5000 400
 round N33 1 3000 5000 400
 round N34 1 4000 5000 400
 round N35 1 5000 5000 400
+end

@@ -1,1 +1,2 @@
-# Nothing but a comment.
+# A whole file, with no shapes.
+end
