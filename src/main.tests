@@ -138,12 +138,17 @@ test "a damaged job is refused by every command, and left as it is" with scenari
   })
 }
 
-test "a job with no checksum carries on, and gains one" with scenarios {
+test "a job with no checksum is refused by every command, and left as it is" with scenarios {
+  command = each("tests job", "record job passes", "report job")
   with_job(() => {
-    expect run_command("record job first").exit_code == 0
-    write_file("old", unchecked_job)
-    expect run_command("record old first").exit_code == 0
-    expect read_file_bytes("old") == read_file_bytes("job")
+    // With its one flipped bit, test 2 is of GND against D1, and GND to D2 is never tested.
+    var damaged = copy unchecked_job
+    at = damaged.find_bytes([0x41, 5]) else panic("the second group is missing")
+    damaged[at + 1] ^= 1
+    saved = each(damaged[..], unchecked_job)
+    write_file("job", saved)
+    expect run_command(command) == refused("job: this isn't a job file, or it's damaged")
+    expect read_file_bytes("job") == saved
   })
 }
 
