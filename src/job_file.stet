@@ -64,6 +64,13 @@ fn encode(job: Job) -> List<u8> {
 }
 
 fn decode(saved: [u8]) -> Job? {
+  // A job only ever comes from bytes that match the checksum that was saved with them.
+  claim if result is some(job) {
+    saved.size >= 8
+      and saved.le32(4) == crc.crc32(0, saved[8..])
+      and bytes.try_decode<Job>(saved[8..]) == job
+  }
+
   if saved.starts_with(unchecked_start) { return decode_unchecked(saved) }
   if not is_intact(saved) { return none }
   bytes.try_decode<Job>(saved[header_size..])
