@@ -6,7 +6,6 @@
 - **May a test be run again with another result?** Not in the same job. A results file that contradicts a recorded result is refused whole. To test a board again after a repair, plan a new job.
 - **Should a new job refuse the results of an earlier one with the same serial number?** Today it accepts them, since the rows match. So after a repair, recording an old file by mistake passes tests that weren't run on the repaired board, which can then be called clean. Until that's decided, give each job a serial of its own, such as SN1-R1. The alternative is a column that identifies the job, which the tester would have to send back.
 - **Does the driven net count toward the fixture's limit?** No, only the merged nets do.
-- **Should a job file from before checksums be trusted?** It's still read, since it may hold hours of results, and its next `record` gives it a checksum. Until then, damage is only noticed if it breaks a rule about groups or retests, or leaves a group with a repeated net or out of order. In the sample job, 179 of the 680 single flipped bits go unnoticed. Some of them lose a pair, and `record` then gives the damaged job a checksum. The alternative is to refuse these files, once no such job is in progress.
 
 ## Rules that must always hold
 1. No pair of neighbours that the index reports is left out of the tests.
@@ -16,7 +15,7 @@
 5. A pair is reported as shorted only when a test of exactly that pair failed.
 6. A board is never called clean while a test has failed or is still to be run.
 7. A crash, of the index or of the planner, never loses a pair or a recorded result.
-8. A job file that fails its checksum is refused, and left as it is.
+8. No job file is used unless its checksum matches. Any other, even one from before checksums, is refused as damaged and left as it is.
 9. A geometry file that has lost its end, wherever it was cut, never gives a job with fewer pairs than the whole file.
 
 ## Other rules

@@ -64,12 +64,13 @@ The report:
 - If `report` prints its report, it exits with 0 exactly when every test has passed, with 3 exactly when one is waiting, and otherwise with 1.
 
 The job file:
-- The bytes that are saved read back as the same job. If any one of them changes, the file is refused. That leaves out files from before checksums (NOTES.md).
+- The bytes that are saved read back as the same job. If any one of them changes, the file is refused.
+- A job is only ever read from a file whose CRC-32 matches. Wider damage than one byte has about one chance in four billion of matching.
 
 ## What's checked as it runs
 - Each list from the C index holds valid net ids, and never the net itself.
 - Before each search, the index still holds the same geometry, going by a checksum.
-- A job file, when it's read, matches its CRC-32, and keeps the rules above about groups and retests. Wider damage than one byte has about one chance in four billion of matching.
+- A job file, when it's read, keeps the rules above about groups and retests.
 
 ## What's only tested
 - The C index and its glue. They're compared with a plain model on random boards, and tried on a dense board and on two neighbours that each have 70,000 others. The proofs cover the pairs that the index reports, and not that it finds them all. A net that got no list relies on its neighbours' lists naming it.

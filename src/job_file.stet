@@ -7,9 +7,6 @@ import ./jobs { Job }
 const tag: [u8] = "JOB1"
 const header_size = 8
 
-// The first release saved just the job, whose bytes begin like this.
-const unchecked_start: [u8] = [0x84, 0xb9]
-
 pub data NotAJob {}
 
 pub NotAJob is Shown {
@@ -71,7 +68,6 @@ fn decode(saved: [u8]) -> Job? {
       and bytes.try_decode<Job>(saved[8..]) == job
   }
 
-  if saved.starts_with(unchecked_start) { return decode_unchecked(saved) }
   if not is_intact(saved) { return none }
   bytes.try_decode<Job>(saved[header_size..])
 }
@@ -80,19 +76,6 @@ fn is_intact(saved: [u8]) -> Bool {
   saved.size >= header_size
     and saved.starts_with(tag)
     and saved.le32(tag.size) == crc.crc32(0, saved[header_size..])
-}
-
-// With no checksum, only some damage shows. Groups have always been saved in the net list's order.
-fn decode_unchecked(saved: [u8]) -> Job? {
-  job = try bytes.try_decode<Job>(saved)
-  for entry in job.entries {
-    group = entry.test.group
-    for at in 1..group.size {
-      if group[at - 1] >= group[at] { return none }
-    }
-  }
-
-  job
 }
 
 // If any one byte of a saved job changes, the file is refused.

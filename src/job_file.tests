@@ -1,6 +1,6 @@
 import ./helpers { star_job }
 
-// The sample board's job, as the first release saved it.
+// The sample board's job, as the first release saved it, with no checksum.
 const unchecked: [u8] = embed "../testdata/unchecked.job"
 
 // The same job in today's format, which later builds have to go on reading.
@@ -33,15 +33,19 @@ test "a file that has lost either end, or has grown, is refused" {
   expect decode(saved + [0]) is none
 }
 
-test "the files of earlier builds are still read" {
-  job = decode(each(checked, unchecked)) else panic("the job was refused")
+test "an earlier build's file with a checksum is still read" {
+  job = decode(checked) else panic("the job was refused")
   expect job.board == "SN1" and job.net_names[2] == "CLK"
   expect job.entries.map(entry => entry.test.group) == [[1, 2, 3, 4], [5], [3, 5]]
 }
 
-test "a file with no checksum is refused if a group repeats a net" {
-  var damaged = copy unchecked
-  at = damaged.find_bytes([1, 2, 3, 4]) else panic("the first group is missing")
-  damaged[at + 1] = 3
-  expect decode(damaged) is none
+test "a file with no checksum is refused, whole or with any bit flipped" {
+  expect decode(unchecked) is none
+  for at in 0..unchecked.size {
+    for bit in 0..8 {
+      var damaged = copy unchecked
+      damaged[at] ^= u8(1 << bit)
+      expect decode(damaged) is none
+    }
+  }
 }
