@@ -7,15 +7,16 @@ from pathlib import Path
 PADS = b"round A all 0 0 300\nround B all 450 0 300\nround C all 5000 0 300\n"
 TRACK_B = b"track B 2 0 2000 5000 2000 100\n"
 TRACK_C = b"track C 2 0 2250 5000 2250 100\n"
+WHOLE = PADS + TRACK_B + TRACK_C + b"end\n"
 
 
-def plan(geometry):
+def plan(geometry, **streams):
     """Returns the summary and the job, as bytes, or else the message of a refusal, which has to
     leave nothing behind."""
     before = set(os.listdir())
     done = subprocess.run([os.environ["PROGRAM"], "plan", "job", "--board", "SN1", "--nets", "nets",
                            "--geometry", geometry, "--clearance", "200", "--max-group", "4"],
-                          capture_output=True, timeout=30)
+                          capture_output=True, timeout=30, **streams)
     if done.returncode == 0:
         job = Path("job").read_bytes()
         os.remove("job")
@@ -70,10 +71,24 @@ def check_every_cut(through_end, after_end, summary):
         assert plan_from(whole[:size]) == job, whole[:size]
 
 
+def check_pipes():
+    expect_refusal(plan("/dev/stdin", input=WHOLE), "/dev/stdin: ", "regular")
+    os.mkfifo("pipe")
+    expect_refusal(plan("pipe"), "pipe: ", "regular")
+
+
+def check_names():
+    name = os.fsdecode(b"caf\xe9.geo")
+    Path(name).write_bytes(WHOLE)
+    expect_refusal(plan(name), ".geo: ", "name", "UTF-8")
+
+
 Path("nets").write_text("A\nB\nC\n")
 check_every_cut(PADS + TRACK_B + TRACK_C + b"end", b"\n\n# exported in full\n",
                 b"SN1: planned 1 test for 2 pairs of nets\n")
 check_end_line()
+check_pipes()
+check_names()
 
 # Here a cut can leave the word as the last one of a comment or a shape, or make a pad too small.
 Path("nets").write_text("GND\nend\n")
