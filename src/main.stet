@@ -92,6 +92,13 @@ fn plan(file: cli.File, options: Plan) {
       and saved.net_names == listed
   }
 
+  // The index may open the geometry many times, so it's never given what could only be read once.
+  claim before survey.survey {
+    last io.stat(looked_at) returned found
+      and looked_at == options.geometry.path()
+      and (if found is some(stat) { stat.kind is :file })
+  }
+
   claim if succeeds { job_file.create returned _ }
 
   // Saving would refuse this too, but only after the whole board had been surveyed.

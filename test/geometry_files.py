@@ -1,7 +1,9 @@
 #!/usr/bin/env python3
 """Tries the built program on geometry files that mustn't be planned from, and on some that may."""
 import os
+import socket
 import subprocess
+import tempfile
 from pathlib import Path
 
 PADS = b"round A all 0 0 300\nround B all 450 0 300\nround C all 5000 0 300\n"
@@ -71,23 +73,76 @@ def check_every_cut(through_end, after_end, summary):
         assert plan_from(whole[:size]) == job, whole[:size]
 
 
-def check_pipes():
-    expect_refusal(plan("/dev/stdin", input=WHOLE), "/dev/stdin: ", "regular")
+def with_links(name):
+    """The name, a link to it, and a link to that link."""
+    link = f"to_{name.replace('/', '_')}"
+    os.symlink(name, link)
+    os.symlink(link, f"to_{link}")
+    return name, link, f"to_{link}"
+
+
+def check_kinds_of_file():
+    job = plan_from(WHOLE)
+    for name in with_links("b.geo"):
+        assert plan(name) == job, name
+
     os.mkfifo("pipe")
-    expect_refusal(plan("pipe"), "pipe: ", "regular")
+    os.mkdir("export")
+    Path("export/b.geo").write_bytes(WHOLE)
+    with socket.socket(socket.AF_UNIX) as listener:
+        listener.bind("socket")
+    for name in with_links("pipe") + with_links("export") + with_links("socket"):
+        expect_refusal(plan(name), f"{name}: ", "regular")
+
+    # This is what a shell's <(...) gives.
+    reader, writer = os.pipe()
+    os.write(writer, WHOLE)
+    expect_refusal(plan(f"/dev/fd/{reader}", pass_fds=[reader]), "regular")
+
+    for name in with_links("missing"):
+        expect_refusal(plan(name), f"{name}: No such file or directory")
+
+    # Stet's runtime refuses these before main starts, in its own words (NOTES.md).
+    for name in with_links("/dev/null") + with_links("/dev/zero"):
+        expect_refusal(plan(name), f"{name}, which is in /dev")
+
+
+def check_standard_input():
+    job = plan_from(WHOLE)
+    for name in with_links("/dev/stdin") + with_links("/dev/fd/0"):
+        expect_refusal(plan(name, input=WHOLE), f"{name}: ", "regular")
+        with open("b.geo") as file:
+            expect_refusal(plan(name, stdin=file), f"{name}, which is in /dev")
+
+        # A shell keeps a long here-document in a file with no name, like this one.
+        with tempfile.TemporaryFile(dir=".") as file:
+            os.pwrite(file.fileno(), WHOLE, 0)
+            expect_refusal(plan(name, stdin=file), f"{name}: ", "regular")
+    expect_refusal(plan("-", input=WHOLE), "- isn't accepted")
+
+    # A file that's named may happen to be standard input too.
+    with open("b.geo") as file:
+        assert plan("b.geo", stdin=file) == job
 
 
 def check_names():
-    name = os.fsdecode(b"caf\xe9.geo")
-    Path(name).write_bytes(WHOLE)
-    expect_refusal(plan(name), ".geo: ", "name", "UTF-8")
+    job = plan_from(WHOLE)
+    for name in ("café.geo", "基板 1.geo", "\ufffd.geo"):
+        Path(name).write_bytes(WHOLE)
+        assert plan(name) == job, name
+
+    for name in map(os.fsdecode, (b"caf\xe9.geo", b"\xc3", b"\xed\xa0\x80.geo", b"caf\xe9/b.geo")):
+        Path(name).parent.mkdir(exist_ok=True)
+        Path(name).write_bytes(WHOLE)
+        expect_refusal(plan(name), "name", "UTF-8")
 
 
 Path("nets").write_text("A\nB\nC\n")
 check_every_cut(PADS + TRACK_B + TRACK_C + b"end", b"\n\n# exported in full\n",
                 b"SN1: planned 1 test for 2 pairs of nets\n")
 check_end_line()
-check_pipes()
+check_kinds_of_file()
+check_standard_input()
 check_names()
 
 # Here a cut can leave the word as the last one of a comment or a shape, or make a pad too small.
