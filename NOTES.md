@@ -1,6 +1,7 @@
 # Notes
 
 ## Open questions
+- **Does a refusal of geometry in /dev, /proc or /sys need the word `regular`?** For a device such as /dev/null, or /dev/stdin redirected from a file, Stet's runtime stops the program before it starts, since the index's sandbox can't be granted those places. That's at once, with exit code 2 and nothing saved, but the message is the runtime's: "a setting can't grant it /dev/null, which is in /dev, /proc or /sys". It refuses a regular file in /dev/shm too. The alternative is for the planner to read the geometry and pass its bytes, but SPEC.md has the index load the file.
 - **What if the index crashes on the same net every time?** SPEC.md says to rebuild it and go on. After three tries the planner goes on without that net's list. Nearness is mutual, so the other nets' lists still name it, and the nets that have no list are all tested against each other. That misses no pair, but the needless ones grow with the square of such nets: a board with 760 neighbouring pairs and 324 of those nets gets tests for 52,474 pairs. Each of them also costs three rebuilds. The alternative is to refuse the board beyond some number of them.
 - **What if a group fails and both of its halves pass?** The short may come and go, or small leaks may add up. No pair is reported, since none failed by itself. The report lists the group as unexplained, and the board isn't called clean.
 - **May a test be run again with another result?** Not in the same job. A results file that contradicts a recorded result is refused whole. To test a board again after a repair, plan a new job.
@@ -32,5 +33,5 @@
 - A load of the index that crashes, the first or a rebuild, is tried up to ten times in a row. Those don't count among a net's three tries.
 - Each crash of the index, and each net that got no list, is reported on standard error.
 - No job is saved if the index can't be rebuilt, or if it's rebuilt from a geometry file that has changed.
-- Each rebuild opens the geometry file again. So it can't be standard input, and with a named pipe, `plan` waits until the board is written to it again.
+- Geometry that isn't a regular file, or whose path isn't UTF-8, is refused before the net list is read. Standard input is refused however it's given.
 - If `plan` or `record` can't print its summary, it exits with 101, but the job has been saved.

@@ -41,7 +41,7 @@ The geometry file has one shape on each line, and a line that begins with `#` is
     rect  NET LAYER X1 Y1 X2 Y2
     end
 
-The file has to finish with a line that holds just `end`, and without one it's refused as incomplete. Only blank lines and comments may follow it. testdata/board.geo is a whole sample.
+The file has to finish with a line that holds just `end`, and without one it's refused as incomplete. Only blank lines and comments may follow it. testdata/board.geo is a whole sample. The index reads the file again after a crash, so it has to be a regular file or a link to one, and not a pipe or standard input.
 
 A track has round ends, and a rectangle is given by two opposite corners. LAYER is a number from 1, or `all` for a via or a through-hole pad. Lengths, including the clearance, are whole micrometres, up to 100 m. Two nets are neighbours if they have copper on the same layer whose edges are at most the clearance apart.
 
@@ -49,6 +49,7 @@ A track has round ends, and a rectangle is given by two opposite corners. LAYER 
 Planning:
 - The index is asked about every net, at the clearance that was given. The list that's used for a net is one that the index returned for it, whole, and a net goes without only after three failed tries.
 - Each pair in those lists is covered by a test in the job that's saved, and so is each pair of nets that both got no list. This proof starts where a list comes back from C.
+- `plan` looks at the geometry file before the index does, and goes no further if it finds anything but a regular file.
 - The net names that are accepted are single words, and all differ.
 
 Tests and results:
@@ -75,6 +76,7 @@ The job file:
 ## What's only tested
 - The C index and its glue. They're compared with a plain model on random boards, and tried on a dense board and on two neighbours that each have 70,000 others. The proofs cover the pairs that the index reports, and not that it finds them all. A net that got no list relies on its neighbours' lists naming it.
 - That a geometry file that has lost its end is refused. Two boards are cut at every byte.
+- That standard input, and a name that isn't UTF-8, are refused as geometry, and that the index checks the kind of file again at each load.
 - Recovery from the index's crashes, in a search, in a rebuild and in the first load. To cause them, set `NINDEX_CRASH_AFTER=N`, and each index crashes once it has found more than N neighbours. test/load_crashes.py kills the index as it opens the geometry, and needs Linux's file leases.
 - That each pair is in just one of the first tests, and that `plan` reads the net list and the geometry from the files that were named.
 - That every net in the net list is read, and that the CSV library turns a results file into the right rows.

@@ -5,6 +5,7 @@
 #include <stdio.h>
 #include <stdlib.h>
 #include <string.h>
+#include <sys/stat.h>
 
 #define BLANKS " \t\r\n"
 #define MAX_WORDS 8
@@ -161,6 +162,15 @@ int geometry_read(Geometry *geometry, const char *path, const char *const *names
     .net_count = net_count,
     .checksum = 0xcbf29ce484222325u,
   };
+
+  /* Opening a pipe could wait for ever. The caller can't always rule one out, since the file may
+     have been replaced, and /dev/stdin is a different file in each process. */
+  struct stat status;
+  if (stat(path, &status) == 0 && !S_ISREG(status.st_mode)) {
+    *error = (GeometryError){.message = "this isn't a regular file"};
+    return 0;
+  }
+
   FILE *file = fopen(path, "r");
   if (!file) {
     *error = (GeometryError){.message = strerror(errno)};

@@ -67,6 +67,16 @@ fn read_net_list(file: cli.File) -> List<Text> {
   }
 }
 
+// The index opens this file by name for each rebuild. It reports a missing one itself.
+fn check_geometry(file: cli.File) {
+  // The name reaches C as text, in which other bytes are escaped, so it would name another file.
+  if system.has_escapes(file.text()) { fail refusal(file, "this file's name has to be UTF-8") }
+
+  if io.stat(file.path()) is some(stat) and stat.kind is not :file {
+    fail refusal(file, "this isn't a regular file")
+  }
+}
+
 fn plan(file: cli.File, options: Plan) {
   // The job that's saved has a test for every pair that the survey found.
   claim before job_file.create(_, saved) {
@@ -104,6 +114,7 @@ fn plan(file: cli.File, options: Plan) {
   // Saving would refuse this too, but only after the whole board had been surveyed.
   if io.exists(file.path()) { fail refusal(file, "this job already exists") }
 
+  check_geometry(options.geometry)
   names = read_net_list(options.nets)
   geometry = grants.readable(options.geometry.path())
   found = survey.survey(geometry, names, options.clearance) catch e {

@@ -48,7 +48,7 @@ test "a bad geometry file is refused, with the place and the reason" {
   expect refusal(grants.readable("testdata/refused/far.geo")).starts_with("line 1: a coordinate")
   expect refusal(grants.readable("testdata/refused/width.geo")).starts_with("line 1: a width")
   expect refusal(grants.readable("testdata/refused/empty.geo")) == "net A: it has no copper"
-  expect refusal(grants.readable("testdata/refused")) == "Is a directory"
+  expect refusal(grants.readable("testdata/refused")) == "this isn't a regular file"
 }
 
 test "each pad of a grid is near just the pads that are close enough" {
