@@ -108,3 +108,27 @@ test "sheets and reports agree with a plain model" (files: List<ResultsFile>, ma
     expect full(job) == "{model.findings()}{summary(job)}\n"
   }
 }
+
+// Each of `count` nets is near GND alone, and gets a test of its own.
+fn job_of_size(count: Size) -> Job {
+  var neighbours = List.filled(count + 1, Set<Size>.of([0]))
+  neighbours[0] = Set.of(List.filled_by(count, at => Size(at + 1)))
+  Job.new(
+    "B",
+    List.filled_by(count + 1, net => if net == 0 { "GND" } else { "N{net}" }),
+    neighbours,
+    1,
+  )
+}
+
+test "the summary's counts have commas, and a test's number doesn't" {
+  var job = job_of_size(1035)
+  for at in 0..1000 { job.record(at, :pass) }
+  expect summary(job) == "B: unfinished, 1,000 of 1,035 tests done, 0 shorts found"
+  expect sheets.waiting_tests(job).lines()[1] == "B,1001,GND,N1001,"
+
+  for at in 1000..1034 { job.record(at, :pass) }
+  job.record(1034, :fail)
+  expect full(job)
+    == "short: GND to N1035 (test 1035)\nB: faulty, 1,035 of 1,035 tests done, 1 short found\n"
+}
