@@ -80,7 +80,7 @@ spec fn nets_of(job: Job, at: Int) -> [u8] {
 spec fn summary_of(job: Job) -> [u8] {
   done = job.entries.count(entry => entry.status is not :waiting)
   shorts = range_list(0, job.entries.size).filter(at => findings.is_failed_pair(job, at)).size
-  progress = signed_decimal(done) + " of " + counted(job.entries.size, "test") + " done"
+  progress = decimal_with_commas(done) + " of " + counted(job.entries.size, "test") + " done"
   found = counted(shorts, "short") + " found"
   job.board.bytes + ": " + verdict_word(job) + ", " + progress + ", " + found
 }
