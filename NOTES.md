@@ -28,6 +28,7 @@
 - Net names are case-sensitive. An empty net list is refused, and so are a repeated name, a net with no copper, and copper for a net that isn't listed.
 - The geometry's `end` is in lower case, may have blanks around it, and needs no line ending. Anything after it but blank lines and comments, even a second `end`, is refused with its line number. A net may be named `end`, and the net list has no end line.
 - A geometry file is refused for its first malformed line, even one that a cut left, or else as incomplete, and only then for a net with no copper.
+- Counts in a summary have commas, as in `4,560 of 4,560 tests done`. A test's own number has none, in sheets or in the report.
 - A board that has no neighbouring nets needs no tests, and is clean.
 - A list from the index that has an invalid id, or the net itself, is thrown away and counts as one of the net's three tries.
 - A load of the index that crashes, the first or a rebuild, is tried up to ten times in a row. Those don't count among a net's three tries.

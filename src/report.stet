@@ -14,7 +14,7 @@ pub fn summary(job: Job) -> Text {
   claim result == summary_of(job)
 
   done = job.entries.count(entry => entry.status is not :waiting)
-  progress = "{done} of {job.entries.size.with_noun("test", "tests")} done"
+  progress = "{done.with_commas()} of {job.entries.size.with_noun("test", "tests")} done"
   shorts = findings.shorts(job).size.with_noun("short", "shorts")
   "{job.board}: {findings.verdict(job).name}, {progress}, {shorts} found"
 }
