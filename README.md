@@ -31,6 +31,8 @@ The report is:
 
 `report` exits with 0 for a clean board, 1 for a faulty one, and 3 while tests are waiting. Any command exits with 2 if it refuses its input.
 
+**Give each new job a serial of its own,** such as SN1-R1 for SN1 after a repair. Only the serial tells one job's results from another's. If two jobs share one, an old results file can pass tests that were never run, and a shorted board can be called clean.
+
 ## The board's files
 The net list has one name on each line. A name has no spaces.
 
