@@ -1,4 +1,4 @@
-// Plans the first tests for a board, from the nets that lie near each net.
+// Plans a board's first tests, from the nets that lie near each net, and its tests after a repair.
 import ./groups { MaxGroup, Net, Test }
 
 // Whether each net's neighbours are other nets of the same board.
@@ -71,4 +71,45 @@ pub fn first_tests(neighbours: [Set<Net>], max_group: MaxGroup) -> List<Test> {
   }
 
   tests
+}
+
+// Tests each pair in `earlier` again if either of its nets was repaired.
+pub fn retests(
+  earlier: [Test],
+  repaired: Set<Net>,
+  net_count: Size,
+  max_group: MaxGroup,
+) -> List<Test> {
+  proved require every planned in earlier { planned.fits(net_count, max_group) }
+  claim every planned in earlier {
+    every member in planned.group {
+      if repaired.has(planned.net) or repaired.has(member) {
+        any retest in result { retest.covers(planned.net, member) }
+      }
+    }
+  }
+
+  // No other pair is tested, and a repaired net drives.
+  claim every retest in result {
+    repaired.has(retest.net) and every member in retest.group {
+      any planned in earlier { planned.covers(retest.net, member) }
+    }
+  }
+
+  claim every retest in result { retest.fits(net_count, max_group) }
+
+  // Only one net of a pair lists the other, so that's the one that drives.
+  var partners = List.filled(net_count, Set<Net>())
+  for planned in earlier {
+    for member in planned.group {
+      (first, second) = (min(planned.net, member), max(planned.net, member))
+      if repaired.has(first) {
+        partners[first].add(second)
+      } else if repaired.has(second) {
+        partners[second].add(first)
+      }
+    }
+  }
+
+  first_tests(partners, max_group)
 }

@@ -35,3 +35,32 @@ test "each pair of neighbours is tested exactly once" (
     }
   }
 }
+
+test "the repaired nets drive, and take their partners in net-list order" {
+  earlier = first_tests(near([[4, 3, 2, 1], [], [], [], [3, 2, 1]]), 2)
+  expect retests(earlier, Set.of([4, 2]), 5, 2)
+    == [Test { net: 2, group: [0, 4] }, Test { net: 4, group: [0, 1] }, Test { net: 4, group: [3] }]
+}
+
+test "a pair is retested exactly once if it has a repaired net, however often it was tested" (
+  pairs: List<(SmallNet, SmallNet)>,
+  named: List<SmallNet>,
+  max_group: SmallLimit,
+) {
+  earlier = pairs.filter(((a, b)) => a != b).map(((a, b)) => Test { net: a, group: [b] })
+  repaired = Set.of(named.map(net => Net(net)))
+
+  var expected = List<Test>()
+  for net in 0..8 {
+    if not repaired.has(net) { continue }
+    var partners = List<Net>()
+    for other in 0..8 {
+      is_planned = other != net and (pairs.has((net, other)) or pairs.has((other, net)))
+      if is_planned and not (other < net and repaired.has(other)) { partners.push(other) }
+    }
+
+    for group in partners.chunks(max_group) { expected.push(Test { net, group }) }
+  }
+
+  expect retests(earlier, repaired, 8, max_group) == expected
+}
