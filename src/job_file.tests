@@ -3,7 +3,7 @@ import ./helpers { star_job }
 // The sample board's job, as the first release saved it, with no checksum.
 const unchecked: [u8] = embed "../testdata/unchecked.job"
 
-// The same job in today's format, which later builds have to go on reading.
+// The same job with a checksum, from before repairs, which later builds have to go on reading.
 const checked: [u8] = embed "../testdata/checked.job"
 
 fn job_with_results() -> Job {
@@ -37,6 +37,15 @@ test "an earlier build's file with a checksum is still read" {
   job = decode(checked) else panic("the job was refused")
   expect job.board == "SN1" and job.net_names[2] == "CLK"
   expect job.entries.map(entry => entry.test.group) == [[1, 2, 3, 4], [5], [3, 5]]
+}
+
+test "an earlier build's job can be repaired, and the repair is saved" {
+  var job = decode(checked) else panic("the job was refused")
+  expect job.repairs.is_empty()
+  for at in 0..3 { job.record(at, :pass) }
+  job.repair(Set.of([5]))
+  expect job.entries[3..].map(entry => entry.test.group) == [[0, 4]]
+  expect decode(encode(job)) == job
 }
 
 test "a file with no checksum is refused, whole or with any bit flipped" {

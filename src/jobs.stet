@@ -1,4 +1,5 @@
-// The testing of one board: every test that has been planned for it, and how each one went.
+// The testing of one board: every test that has been planned for it, how each one went, and each
+// repair.
 import bytes { Bytes }
 import ./groups { MaxGroup, Net, Test }
 import ./planning
@@ -14,15 +15,21 @@ pub type Status =
 
 pub data Entry { test: Test, status: Status = :waiting }
 
+// Work on some nets. The tests at positions before `first_test` were planned before it, and it
+// planned `test_count` from there on.
+pub data Repair { nets: Set<Net>, first_test: Size, test_count: Size }
+
 // A test keeps its position in `entries` for good, since the tester's results refer to it.
 pub type Job {
   pub readonly board: Text,
   pub readonly net_names: List<Text>,
   pub readonly max_group: MaxGroup,
   pub readonly entries: List<Entry>,
+  pub readonly repairs: List<Repair> = [],
 }
   claim every entry in @entries { entry.test.fits(@net_names.size, @max_group) }
   claim every at in 0..@entries.size { is_followed_up(@entries, at) }
+  claim every repair in @repairs { repair.fits(@net_names.size, @entries.size) }
   claim every method { @keeps(old self) }
 
 pub Job is Bytes { is_saved = true }
@@ -48,16 +55,22 @@ fn is_followed_up(entries: [Entry], at: Size) -> Bool {
   }
 }
 
+// Whether all of the repair's nets and tests are among a job's.
+fn Repair.fits(self, net_count: Size, test_count: Size) -> Bool {
+  @nets.all(net => net < net_count) and @first_test + @test_count <= test_count
+}
+
 // None if the test is waiting, or hasn't been planned.
 pub spec fn Job.outcome_at(self, at: Int) -> Outcome? {
   if 0 <= at < @entries.size { @entries[at].status.outcome() } else { none }
 }
 
-// Whether this job is for the same board as `was`, and has all of its tests and results.
+// Whether this job is for the same board as `was`, and has all of its tests, results and repairs.
 pub spec fn Job.keeps(self, was: Job) -> Bool {
   @board == was.board
     and @net_names == was.net_names
     and @max_group == was.max_group
+    and was.repairs.is_prefix_of(@repairs)
     and @entries.size >= was.entries.size
     and every at, entry in was.entries {
       @entries[at].test == entry.test
@@ -79,6 +92,7 @@ pub fn Job.new(
   }
 
   claim every entry in result.entries { entry.status is :waiting }
+  claim result.repairs.is_empty()
   claim result.board == board
     and result.net_names == old net_names
     and result.max_group == max_group
@@ -96,7 +110,7 @@ pub fn Job.record(edit self, at: Size, outcome: Outcome) {
   claim if succeeds { @entries[at].status.outcome() == outcome }
 
   // No test is lost or changed, and no other test gets a result.
-  claim @keeps(old self)
+  claim @keeps(old self) and identical(@repairs, old @repairs)
   claim every other, was in old @entries {
     @entries[other].test == was.test and (other == at or @entries[other].status == was.status)
   }
@@ -115,4 +129,40 @@ pub fn Job.record(edit self, at: Size, outcome: Outcome) {
     @entries.push(Entry { test: first })
     @entries.push(Entry { test: second })
   }
+}
+
+// Records that these nets were worked on, and plans their retests.
+pub fn Job.repair(edit self, take nets: Set<Net>) {
+  // A test that's still to be run, or its halves, would otherwise be of the repaired board.
+  proved require every entry in @entries { entry.status is not :waiting }
+  proved require every net in nets { net < @net_names.size }
+
+  // No test or result is lost or changed.
+  claim (old @entries).is_prefix_of(@entries)
+  claim @repairs.size == (old @repairs).size + 1
+    and @repairs.last() is some(made)
+    and made.nets == old nets
+    and made.first_test == (old @entries).size
+    and made.first_test + made.test_count == @entries.size
+
+  // Every planned pair with one of these nets has a new test, and no other pair has.
+  claim every was in old @entries {
+    every member in was.test.group {
+      if (old nets).has(was.test.net) or (old nets).has(member) {
+        any added in @entries[(old @entries).size..] { added.test.covers(was.test.net, member) }
+      }
+    }
+  }
+
+  claim every added in @entries[(old @entries).size..] {
+    added.status is :waiting
+      and (old nets).has(added.test.net)
+      and every member in added.test.group {
+        any was in old @entries { was.test.covers(added.test.net, member) }
+      }
+  }
+
+  retests = planning.retests(@entries.map(entry => entry.test), nets, @net_names.size, @max_group)
+  @repairs.push(Repair { nets, first_test: @entries.size, test_count: retests.size })
+  @entries.append(retests.map(planned => Entry { test: planned }))
 }

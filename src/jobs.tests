@@ -28,3 +28,20 @@ test "a result may be repeated, but not contradicted" {
   expect job.record(0, opposite) fails Contradiction {}
   expect job == once
 }
+
+test "a repair's tests come after the others, and are halved like them" {
+  var job = star_job(3)
+  for at in 0..2 { job.record(at, :pass) }
+  job.repair(Set.of([4, 0]))
+  job.record(3, :fail)
+  expect job.groups() == [[1, 2, 3], [4, 5], [1, 2, 3], [4, 5], [4], [5]]
+  expect job.entries.map(entry => entry.status)
+    == [:passed, :passed, :waiting, :failed_group(4), :waiting, :waiting]
+  expect job.repairs == [Repair { nets: Set.of([0, 4]), first_test: 2, test_count: 2 }]
+}
+
+test "a repair that needs no tests still counts" {
+  var job = Job.new("SN1", ["A"], [Set<Net>()], 1)
+  for _ in 0..2 { job.repair(Set.of([0])) }
+  expect job.entries.is_empty() and job.repairs.size == 2
+}
