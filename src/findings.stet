@@ -2,19 +2,30 @@
 import ./groups { Net }
 import ./jobs { Job }
 
-pub type Verdict = unfinished | clean | faulty
+pub type Verdict = unfinished | clean | faulty | repaired
 
 pub fn verdict(job: Job) -> Verdict {
-  claim (result is :clean) == every entry in job.entries { entry.status is :passed }
+  claim (result is :clean)
+    == (job.repairs.is_empty() and every entry in job.entries { entry.status is :passed })
   claim (result is :unfinished) == any entry in job.entries { entry.status is :waiting }
+  claim (result is :repaired) == is_repaired(job)
 
   if job.entries.any(entry => entry.status is :waiting) { return :unfinished }
-  if job.entries.all(entry => entry.status is :passed) { :clean } else { :faulty }
+  if not open_findings(job).is_empty() { return :faulty }
+  if job.repairs.is_empty() { :clean } else { :repaired }
+}
+
+// Whether the board has had a repair, no test is waiting and no finding is open.
+pub spec fn is_repaired(job: Job) -> Bool {
+  not job.repairs.is_empty() and every at, entry in job.entries {
+    entry.status is not :waiting and not is_open_finding(job, at)
+  }
 }
 
 // A pair of nets that are shorted, and the position of the test that showed it.
 pub data Short { at: Size, net: Net, other: Net }
 
+// Includes those that a repair has closed.
 pub fn shorts(job: Job) -> List<Short> {
   // A pair is only reported when a test of exactly that pair failed.
   claim every short in result { is_shown_by_its_test(job, short) }
@@ -70,6 +81,52 @@ pub spec fn is_unexplained(job: Job, at: Int) -> Bool {
     and job.entries[at].status is :failed_group(first)
     and job.outcome_at(first) == :pass
     and job.outcome_at(first + 1) == :pass
+}
+
+// The position of the repair that closed the finding of the test at `at`, or none if it's open.
+pub fn closing_repair(job: Job, at: Size) -> Size? {
+  require at < job.entries.size
+  claim if result is some(closer) { closer < job.repairs.size }
+  claim every count in 0..=job.repairs.size {
+    is_closed(job, at, count) == (result is some(closer) and closer < count)
+  }
+
+  failed = job.entries[at].test
+  var unnamed = copy failed.group
+  for position, repair in job.repairs {
+    if at >= repair.first_test { continue }
+    unnamed.retain(member => not repair.nets.has(member))
+    if repair.nets.has(failed.net) or unnamed.is_empty() { return position }
+  }
+
+  none
+}
+
+// Whether the first `count` repairs have closed the finding of the test at `at`.
+pub spec fn is_closed(job: Job, at: Int, count: Int) -> Bool {
+  entry = job.entries.get(at) else return false
+  is_named_since(job, entry.test.net, at, count)
+    or every member in entry.test.group { is_named_since(job, member, at, count) }
+}
+
+// Whether one of the first `count` repairs named `net` after the test at `at` was planned.
+spec fn is_named_since(job: Job, net: Net, at: Int, count: Int) -> Bool {
+  any position, repair in job.repairs {
+    position < count and at < repair.first_test and repair.nets.has(net)
+  }
+}
+
+pub spec fn is_open_finding(job: Job, at: Int) -> Bool {
+  (is_failed_pair(job, at) or is_unexplained(job, at)) and not is_closed(job, at, job.repairs.size)
+}
+
+// The positions of the tests whose findings are open.
+pub fn open_findings(job: Job) -> List<Size> {
+  claim every at in result { at < job.entries.size }
+  claim every at in 0..job.entries.size { result.has(at) == is_open_finding(job, at) }
+
+  found = shorts(job).map(short => short.at) + unexplained(job)
+  found.filter(at => closing_repair(job, at) is none)
 }
 
 // No short is missed. If some test covers `a` and `b`, and the tester never passed a test that

@@ -1,4 +1,4 @@
-import ./helpers { star_job }
+import ./helpers { run_tests, star_job }
 
 test "a board is clean only once every test has passed" {
   var job = star_job(3)
@@ -42,4 +42,54 @@ test "every combination of shorts is pinned down exactly" {
   expect shorts(job).map(short => short.other).sorted() == shorted
   expect unexplained(job).is_empty()
   expect verdict(job) == if shorted.is_empty() { :clean } else { :faulty }
+}
+
+test "a board that has had a repair is never clean" {
+  var job = star_job(5)
+  run_tests(edit job)
+  job.repair(Set.of([1]))
+  expect verdict(job) == :unfinished
+  run_tests(edit job)
+  expect verdict(job) == :repaired
+}
+
+test "a short is closed by a repair of either of its nets, and of no other" {
+  var job = star_job(1)
+  run_tests(edit job, [2])
+  job.repair(Set.of([1, 3]))
+  run_tests(edit job)
+  expect open_findings(job) == [1] and verdict(job) == :faulty
+
+  for _ in 0..2 {
+    job.repair(Set.of([each(0, 2)]))
+    run_tests(edit job)
+    expect closing_repair(job, 1) == 1 and verdict(job) == :repaired
+  }
+}
+
+test "a short that survives a repair is a new finding" {
+  var job = star_job(1)
+  run_tests(edit job, [2])
+  job.repair(Set.of([2]))
+  run_tests(edit job, [2])
+  expect closing_repair(job, 1) == 0 and open_findings(job) == [5] and verdict(job) == :faulty
+}
+
+test "an unexplained failure is closed by its driven net, or by the last net of its group" {
+  var job = star_job(3)
+  run_tests(edit job)
+
+  // This repair names the whole group, but isn't made after the test that fails was planned.
+  job.repair(Set.of([0, 1, 2, 3]))
+  job.record(2, :fail)
+  run_tests(edit job)
+  for net in [1, 3, 1] {
+    job.repair(Set.of([Net(net)]))
+    run_tests(edit job)
+    expect open_findings(job) == [2] and verdict(job) == :faulty
+  }
+
+  job.repair(Set.of([each(0, 2)]))
+  run_tests(edit job)
+  expect closing_repair(job, 2) == 4 and verdict(job) == :repaired
 }

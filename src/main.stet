@@ -193,9 +193,11 @@ fn print_report(file: cli.File) -> u8 {
     last job_file.load(from) returned job
       and from == file.path()
       and io.printed() == report.report_of(job)
-      and (result == 0) == job.entries.all(entry => entry.status is :passed)
+      and (result == 0)
+        == (job.repairs.is_empty() and job.entries.all(entry => entry.status is :passed))
       and (result == 3) == job.entries.any(entry => entry.status is :waiting)
-      and result is 0 | 1 | 3
+      and (result == 4) == findings.is_repaired(job)
+      and result is 0 | 1 | 3 | 4
   }
 
   job = load_job(file)

@@ -8,6 +8,7 @@ pub table exit_code(verdict: Verdict) -> u8 {
   :clean      => 0
   :faulty     => 1
   :unfinished => 3
+  :repaired   => 4
 }
 
 pub fn summary(job: Job) -> Text {
@@ -15,8 +16,11 @@ pub fn summary(job: Job) -> Text {
 
   done = job.entries.count(entry => entry.status is not :waiting)
   progress = "{done.with_commas()} of {job.entries.size.with_noun("test", "tests")} done"
-  shorts = findings.shorts(job).size.with_noun("short", "shorts")
-  "{job.board}: {findings.verdict(job).name}, {progress}, {shorts} found"
+  open = findings.shorts(job).count(short => findings.closing_repair(job, short.at) is none)
+  found = "{open.with_noun("short", "shorts")} found"
+  line = "{job.board}: {findings.verdict(job).name}, {progress}, {found}"
+  if job.repairs.is_empty() { return line }
+  "{line}, {job.repairs.size.with_noun("repair", "repairs")}"
 }
 
 // A line for each short and each unexplained failure, and then the summary.
@@ -79,14 +83,21 @@ spec fn nets_of(job: Job, at: Int) -> [u8] {
 
 spec fn summary_of(job: Job) -> [u8] {
   done = job.entries.count(entry => entry.status is not :waiting)
-  shorts = range_list(0, job.entries.size).filter(at => findings.is_failed_pair(job, at)).size
+  shorts = range_list(0, job.entries.size)
+    .filter(at => findings.is_failed_pair(job, at))
+    .count(at => not findings.is_closed(job, at, job.repairs.size))
   progress = decimal_with_commas(done) + " of " + counted(job.entries.size, "test") + " done"
   found = counted(shorts, "short") + " found"
-  job.board.bytes + ": " + verdict_word(job) + ", " + progress + ", " + found
+  repairs = if job.repairs.is_empty() { "" } else { ", " + counted(job.repairs.size, "repair") }
+  job.board.bytes + ": " + verdict_word(job) + ", " + progress + ", " + found + repairs
 }
 
 spec fn verdict_word(job: Job) -> [u8] {
   if job.entries.any(entry => entry.status is :waiting) { return "unfinished" }
+  if not job.repairs.is_empty() {
+    return if findings.is_repaired(job) { "repaired" } else { "faulty" }
+  }
+
   if job.entries.all(entry => entry.status is :passed) { "clean" } else { "faulty" }
 }
 

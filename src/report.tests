@@ -1,6 +1,7 @@
 // Plays a tester that answers in any order, and compares each sheet and report with a plain model.
 // This covers the reading of CSV, which the proofs take as given.
 import csv
+import ./helpers { run_tests, star_job }
 
 // Some need quotes, and some look like a number, a result or another name.
 const names: List<Text> = ["+5V", `D"0`, "A,B", "pass", "1", "01", "gnd", "GND", "Ω"]
@@ -131,4 +132,16 @@ test "the summary's counts have commas, and a test's number doesn't" {
   job.record(1034, :fail)
   expect full(job)
     == "short: GND to N1035 (test 1035)\nB: faulty, 1,035 of 1,035 tests done, 1 short found\n"
+}
+
+test "the summary counts every test and repair, but only the open shorts" {
+  var job = star_job(1)
+  run_tests(edit job, [2, 4])
+  job.repair(Set.of([2]))
+  expect summary(job) == "SN1: unfinished, 5 of 6 tests done, 1 short found, 1 repair"
+  run_tests(edit job, [4])
+  expect summary(job) == "SN1: faulty, 6 of 6 tests done, 1 short found, 1 repair"
+  job.repair(Set.of([4]))
+  run_tests(edit job)
+  expect summary(job) == "SN1: repaired, 7 of 7 tests done, 0 shorts found, 2 repairs"
 }
