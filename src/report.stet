@@ -23,48 +23,102 @@ pub fn summary(job: Job) -> Text {
   "{line}, {job.repairs.size.with_noun("repair", "repairs")}"
 }
 
-// A line for each short and each unexplained failure, and then the summary.
+// A section for each repair with the findings that it closed, one for the open findings, and then
+// the summary.
 pub fn full(job: Job) -> Text {
   claim result == report_of(job)
 
-  var text = ""
+  var sections = List.filled_by(job.repairs.size + 1, section => heading(job, section))
   shorts = findings.shorts(job)
   for done, short in shorts {
-    invariant text == shorts[..done].map(each => Int(each.at)).flat_map(at => short_line(job, at))
+    invariant sections.size == job.repairs.size + 1 and every section, text in sections {
+      text
+        == heading_of(job, section) + shorts[..done]
+          .map(each => Int(each.at))
+          .flat_map(at => listed(job, section, at, short_line(job, at)))
+    }
 
     pair = "{job.net_names[short.net]} to {job.net_names[short.other]}"
-    text.add("short: {pair} (test {sheets.test_number(short.at)})\n")
+    line = "short: {pair} (test {sheets.test_number(short.at)})\n"
+    add_finding(edit sections, job, short.at, line)
   }
 
   unexplained = findings.unexplained(job)
   for done, at in unexplained {
-    invariant text
-      == short_lines(job)
-        + unexplained[..done].map(each => Int(each)).flat_map(each => unexplained_line(job, each))
+    invariant sections.size == job.repairs.size + 1 and every section, text in sections {
+      text
+        == heading_of(job, section)
+          + short_lines(job, section)
+          + unexplained[..done]
+            .map(each => Int(each))
+            .flat_map(each => listed(job, section, each, unexplained_line(job, each)))
+    }
 
     failed = job.entries[at].test
-    nets = "{job.net_names[failed.net]} to {sheets.group_names(job, failed)}"
-    text.add("unexplained: {nets} (test {sheets.test_number(at)} failed, but both halves passed)\n")
+    nets = "{job.net_names[failed.net]} to {sheets.group_names(job, failed.group)}"
+    line = "unexplained: {nets} (test {sheets.test_number(at)} failed, but both halves passed)\n"
+    add_finding(edit sections, job, at, line)
   }
 
-  text + summary(job) + "\n"
+  sections.join("") + summary(job) + "\n"
 }
 
-// What the report has to say, in terms of the job's tests and their results.
+// The last section has the open findings, and no heading.
+fn heading(job: Job, section: Size) -> Text {
+  claim result == heading_of(job, section)
+
+  repair = job.repairs.get(section) else return ""
+  nets = sheets.group_names(job, repair.nets.keys().sorted())
+  "repair {section + 1}: {nets} ({repair.test_count.with_noun("test", "tests")})\n"
+}
+
+fn add_finding(edit sections: List<Text>, job: Job, at: Size, line: Str) {
+  require sections.size == job.repairs.size + 1 and at < job.entries.size
+  claim sections.size == (old sections).size and every section, text in sections {
+    text == (old sections)[section] + listed(job, section, at, line)
+  }
+
+  if findings.closing_repair(job, at) is some(closer) {
+    sections[closer].add("was {line}")
+  } else {
+    sections[job.repairs.size].add(line)
+  }
+}
+
+// What the report has to say, in terms of the job's tests, their results and its repairs.
 pub spec fn report_of(job: Job) -> [u8] {
-  short_lines(job) + unexplained_lines(job) + summary_of(job) + "\n"
+  sections = range_list(0, job.repairs.size + 1).flat_map(section => section_of(job, section))
+  sections + summary_of(job) + "\n"
 }
 
-spec fn short_lines(job: Job) -> [u8] {
+spec fn section_of(job: Job, section: Int) -> [u8] {
+  heading_of(job, section) + short_lines(job, section) + unexplained_lines(job, section)
+}
+
+spec fn heading_of(job: Job, section: Int) -> [u8] {
+  repair = job.repairs.get(section) else return ""
+  nets = names_of(job, repair.nets.keys().sorted())
+  tests = counted(repair.test_count, "test")
+  "repair " + signed_decimal(section + 1) + ": " + nets + " (" + tests + ")\n"
+}
+
+spec fn short_lines(job: Job, section: Int) -> [u8] {
   range_list(0, job.entries.size)
     .filter(at => findings.is_failed_pair(job, at))
-    .flat_map(at => short_line(job, at))
+    .flat_map(at => listed(job, section, at, short_line(job, at)))
 }
 
-spec fn unexplained_lines(job: Job) -> [u8] {
+spec fn unexplained_lines(job: Job, section: Int) -> [u8] {
   range_list(0, job.entries.size)
     .filter(at => findings.is_unexplained(job, at))
-    .flat_map(at => unexplained_line(job, at))
+    .flat_map(at => listed(job, section, at, unexplained_line(job, at)))
+}
+
+// What this section shows of `line`, which is about the finding of the test at `at`.
+spec fn listed(job: Job, section: Int, at: Int, line: [u8]) -> [u8] {
+  if findings.is_closed(job, at, section) { return "" }
+  if section == job.repairs.size { return line }
+  if findings.is_closed(job, at, section + 1) { "was " + line } else { "" }
 }
 
 spec fn short_line(job: Job, at: Int) -> [u8] {

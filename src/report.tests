@@ -145,3 +145,38 @@ test "the summary counts every test and repair, but only the open shorts" {
   run_tests(edit job)
   expect summary(job) == "SN1: repaired, 7 of 7 tests done, 0 shorts found, 2 repairs"
 }
+
+test "each repair lists what it closed, shorts first, and the open findings follow" {
+  var job = star_job(2)
+  job.record(0, :fail)
+  run_tests(edit job, [3, 5])
+  job.repair(Set.of([1]))
+  run_tests(edit job)
+  job.repair(Set.of([3, 2]))
+  run_tests(edit job)
+  expect full(job) == """
+    repair 1: A (1 test)
+    repair 2: B C (2 tests)
+    was short: GND to C (test 6)
+    was unexplained: GND to A B (test 1 failed, but both halves passed)
+    short: GND to E (test 3)
+    SN1: faulty, 10 of 10 tests done, 1 short found, 2 repairs
+
+    """
+}
+
+test "a repair's counts have commas, and its number has none" {
+  var job = job_of_size(1035)
+  for _ in 0..1000 {
+    run_tests(edit job)
+    job.repair(Set.of([1]))
+  }
+
+  run_tests(edit job)
+  job.repair(Set.of([0]))
+  expect full(job).lines()[999..] == [
+    "repair 1000: N1 (1 test)",
+    "repair 1001: GND (1,035 tests)",
+    "B: unfinished, 2,035 of 3,070 tests done, 0 shorts found, 1,001 repairs",
+  ]
+}

@@ -1,6 +1,6 @@
 // The CSV files that go to the tester, and come back with their `result` column filled in.
 import csv
-import ./groups { Net, Test }
+import ./groups { Net }
 import ./jobs { Job, Outcome }
 
 // A row repeats the whole test, so that a result for another board or a different test is noticed.
@@ -25,10 +25,10 @@ pub table Problem | message: Str {
 pub fn test_number(at: Size) -> Int { at + 1 }
 
 // A net's name has no spaces, so they can separate names.
-pub fn group_names(job: Job, planned: Test) -> Text {
-  claim result == names_of(job, planned.group)
+pub fn group_names(job: Job, group: [Net]) -> Text {
+  claim result == names_of(job, group)
 
-  planned.group.map(member => job.net_names[member]).join(" ")
+  group.map(member => job.net_names[member]).join(" ")
 }
 
 pub spec fn name_of(job: Job, net: Net) -> [u8] {
@@ -67,7 +67,13 @@ pub fn waiting_tests(job: Job) -> Text {
 
     if entry.status is not :waiting { continue }
     net = job.net_names[entry.test.net]
-    cells: List<Text> = [job.board, "{test_number(at)}", net, group_names(job, entry.test), ""]
+    cells: List<Text> = [
+      job.board,
+      "{test_number(at)}",
+      net,
+      group_names(job, entry.test.group),
+      "",
+    ]
     prove csv.format_row(cells, 5, ',')
       == cell(cells[0]) + cell(cells[1]) + cell(cells[2]) + cell(cells[3])
 
@@ -164,7 +170,7 @@ fn record_row(edit job: Job, row: Row) {
 
   at = row.test - 1
   planned = job.entries[at].test
-  if row.net != job.net_names[planned.net] or row.group != group_names(job, planned) {
+  if row.net != job.net_names[planned.net] or row.group != group_names(job, planned.group) {
     fail Problem.other_nets
   }
 
