@@ -8,9 +8,10 @@ import system
 import ./findings
 import ./groups { MaxGroup }
 import ./job_file
-import ./jobs { Job }
+import ./jobs { Entry, Job }
 import ./neighbour_index { Clearance }
 import ./net_list
+import ./repairs
 import ./report
 import ./sheets
 import ./survey
@@ -21,7 +22,9 @@ type Command =
   | tests(job: cli.File)       // print the tests that are waiting, as CSV
   // record the tester's results, and plan any retests
   | record(job: cli.File, results: ResultFiles)
-  | report(job: cli.File)  // print the shorts that have been found, and the verdict
+  // record a repair of these nets, or else of those in the open findings, and plan their retests
+  | repair(job: cli.File, nets: List<Text>)
+  | report(job: cli.File)  // print the repairs, the shorts that have been found, and the verdict
 
 data Plan {
   board: Serial,         // the board's serial number
@@ -44,7 +47,15 @@ Plan is cli.Cli {
 claim never uses files except [files.read, job_file.create, job_file.change]
 
 // Nothing else is printed beside a sheet or a report.
-claim never uses Stdout except [plan, print_tests, record, print_report, cli.read, cli.report]
+claim never uses Stdout except [
+  plan,
+  print_tests,
+  record,
+  repair,
+  print_report,
+  cli.read,
+  cli.report,
+]
 
 // A message for the user, which names the file that it's about.
 type Refusal { message: Text }
@@ -130,10 +141,12 @@ fn plan(file: cli.File, options: Plan) {
 
   job = Job.new(options.board, names, found.neighbours, options.max_group)
   job_file.create(file.path(), job)
-  pairs = job.entries.sum(entry => entry.test.group.size)
-  Console.print(
-    "{job.board}: planned {job.entries.size.with_noun("test", "tests")} for {pairs.with_noun("pair", "pairs")} of nets"
-  )
+  Console.print("{job.board}: {describe_plan(job.entries)}")
+}
+
+fn describe_plan(entries: [Entry]) -> Text {
+  pairs = entries.sum(entry => entry.test.group.size).with_noun("pair", "pairs")
+  "planned {entries.size.with_noun("test", "tests")} for {pairs} of nets"
 }
 
 fn print_tests(file: cli.File) {
@@ -187,6 +200,22 @@ fn record(file: cli.File, results: [cli.File]) {
   Console.print(report.summary(job))
 }
 
+fn repair(file: cli.File, names: [Text]) {
+  // The repair is of the nets and in the job that the user named.
+  claim before job_file.change(path, _) { path == file.path() }
+  claim before repairs.record(_, given) { given == names }
+
+  job = job_file.change(file.path(), (edit job) => {
+    repairs.record(edit job, names) catch e { fail refusal(file, e.message()) }
+  }) catch job_file.NotAJob(e) {
+    fail refusal(file, "{e}")
+  }
+
+  made = job.repairs.last() else panic("a repair that's saved is in its job")
+  retests = job.entries[made.first_test..]
+  Console.print("{job.board}: repair {job.repairs.size}, {describe_plan(retests)}")
+}
+
 // Returns the exit code.
 fn print_report(file: cli.File) -> u8 {
   claim if succeeds {
@@ -208,12 +237,18 @@ fn print_report(file: cli.File) -> u8 {
 // Returns the exit code.
 fn run(command: Command) -> u8 {
   // Each command does its own job, and nothing else.
-  claim plan.calls.size + print_tests.calls.size + record.calls.size + print_report.calls.size == 1
+  claim plan.calls.size
+      + print_tests.calls.size
+      + record.calls.size
+      + repair.calls.size
+      + print_report.calls.size
+    == 1
   claim if succeeds {
     match command {
       :plan(file, options) => plan(file, options) returned _ and result == 0
       :tests(file) => print_tests(file) returned _ and result == 0
       :record(file, results) => record(file, results) returned _ and result == 0
+      :repair(file, names) => repair(file, names) returned _ and result == 0
       :report(file) => last print_report(file) returned code and result == code
     }
   }
@@ -222,6 +257,7 @@ fn run(command: Command) -> u8 {
     :plan(file, options) => plan(file, options)
     :tests(file) => print_tests(file)
     :record(file, results) => record(file, results)
+    :repair(file, names) => repair(file, names)
     :report(file) => return print_report(file)
   }
 

@@ -1,0 +1,84 @@
+// Works out which nets a repair is of, and whether the job can take it.
+import ./findings
+import ./groups { Net }
+import ./jobs { Job }
+
+pub type Refused = tests_waiting | unknown_net(name: Text) | nothing_to_repair
+
+pub fn Refused.message(self) -> Text {
+  match self {
+    :tests_waiting => "tests are still waiting, so record their results first"
+    :unknown_net(name) => "this job has no net named {name}"
+    :nothing_to_repair => "no net was named and no finding is open, so there's nothing to repair"
+  }
+}
+
+// Records a repair of the nets that `names` stands for, and plans its retests.
+pub fn record(edit job: Job, names: [Text]) {
+  claim if (old job).entries.any(entry => entry.status is :waiting) {
+    fails Refused.tests_waiting
+  } else if not names.all(name => (old job).net_names.has(name)) {
+    fails Refused.unknown_net(name) and names.has(name) and not (old job).net_names.has(name)
+  } else if names.is_empty() and findings.open_findings(old job).is_empty() {
+    fails Refused.nothing_to_repair
+  } else {
+    succeeds
+  }
+
+  claim if fails { identical(job, old job) }
+  claim if succeeds { has_one_more_repair(old job, job, names) }
+
+  if job.entries.any(entry => entry.status is :waiting) { fail Refused.tests_waiting }
+  nets = if names.is_empty() { open_nets(job) } else { named_nets(job, names) }
+  if nets.is_empty() { fail Refused.nothing_to_repair }
+  job.repair(nets)
+}
+
+// Whether `job` is `was` with one more repair, of just the nets that `names` stands for.
+pub spec fn has_one_more_repair(was: Job, job: Job, names: [Text]) -> Bool {
+  job.keeps(was)
+    and job.repairs.size == was.repairs.size + 1
+    and job.repairs.last() is some(made)
+    and if names.is_empty() {
+      are_open_nets(was, made.nets)
+    } else {
+      are_named(was, made.nets, names)
+    }
+}
+
+spec fn are_named(job: Job, nets: Set<Net>, names: [Text]) -> Bool {
+  every net in nets { net < job.net_names.size and names.has(job.net_names[net]) }
+    and every name in names {
+      any net in nets { net < job.net_names.size and job.net_names[net] == name }
+    }
+}
+
+spec fn are_open_nets(job: Job, nets: Set<Net>) -> Bool {
+  every net: Net {
+    nets.has(net) == any at, entry in job.entries {
+      findings.is_open_finding(job, at) and (entry.test.net == net or entry.test.group.has(net))
+    }
+  }
+}
+
+fn named_nets(job: Job, names: [Text]) -> Set<Net> {
+  var by_name = Map<Text, Net>()
+  for net, name in job.net_names { by_name[name] = net }
+
+  var nets = Set<Net>()
+  for name in names {
+    nets.add(by_name.get(name) else fail Refused.unknown_net(name))
+  }
+
+  nets
+}
+
+fn open_nets(job: Job) -> Set<Net> {
+  var nets = Set<Net>()
+  for at in findings.open_findings(job) {
+    nets.add(job.entries[at].test.net)
+    nets.extend(job.entries[at].test.group)
+  }
+
+  nets
+}
