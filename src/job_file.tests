@@ -6,6 +6,9 @@ const unchecked: [u8] = embed "../testdata/unchecked.job"
 // The same job with a checksum, from before repairs, which later builds have to go on reading.
 const checked: [u8] = embed "../testdata/checked.job"
 
+// The same job in today's format.
+const planned: [u8] = embed "../testdata/planned.job"
+
 fn job_with_results() -> Job {
   var job = star_job(3)
   job.record(0, :fail)
@@ -37,6 +40,7 @@ test "an earlier build's file with a checksum is still read" {
   job = decode(checked) else panic("the job was refused")
   expect job.board == "SN1" and job.net_names[2] == "CLK"
   expect job.entries.map(entry => entry.test.group) == [[1, 2, 3, 4], [5], [3, 5]]
+  expect encode(job) == planned
 }
 
 test "an earlier build's job can be repaired, and the repair is saved" {
