@@ -2,6 +2,7 @@
 // This covers the reading of CSV, which the proofs take as given.
 import csv
 import ./helpers { run_tests, star_job }
+import ./repairs
 
 // Some need quotes, and some look like a number, a result or another name.
 const names: List<Text> = ["+5V", `D"0`, "A,B", "pass", "1", "01", "gnd", "GND", "Ω"]
@@ -15,9 +16,16 @@ type Turn = Int where 0 <= it < 5
 // Each row answers one of the tests that are planned so far. `turn` rotates the columns.
 data ResultsFile { rows: List<(Pick, Answer)>, turn: Turn }
 
-data ModelTest { net: Text, group: List<Text>, result: Text = "", halves: List<Int> = [] }
+data ModelTest {
+  net: Text,
+  group: List<Text>,
+  result: Text = "",
+  halves: List<Int> = [],
+  named_since: List<Text> = [],  // The nets that were repaired after it was planned.
+}
 
-type Model { tests: List<ModelTest> }
+// `history` is the report's lines for the repairs.
+type Model { tests: List<ModelTest>, history: Text = "", repair_count: Int = 0 }
 
 fn Model.cells(self, at: Int, result: Str) -> List<Text> {
   ["S,1", "{at + 1}", @tests[at].net, @tests[at].group.join(" "), result]
@@ -48,19 +56,79 @@ fn Model.sheet(self) -> List<List<Text>> {
   rows
 }
 
-fn Model.findings(self) -> Text {
-  var shorts = "", unexplained = ""
+fn Model.is_open(self, planned: ModelTest) -> Bool {
+  planned.result == "fail"
+    and planned.halves.all(half => @tests[half].result == "pass")
+    and not planned.named_since.has(planned.net)
+    and not planned.group.all(member => planned.named_since.has(member))
+}
+
+// The lines for the open findings.
+fn Model.findings(self) -> List<Text> {
+  var shorts = List<Text>(), unexplained = List<Text>()
   for at, planned in @tests {
-    if planned.result != "fail" { continue }
+    if not @is_open(planned) { continue }
     nets = "{planned.net} to {planned.group.join(" ")}"
     if planned.group.size == 1 {
-      shorts.add("short: {nets} (test {at + 1})\n")
-    } else if planned.halves.all(half => @tests[half].result == "pass") {
-      unexplained.add("unexplained: {nets} (test {at + 1} failed, but both halves passed)\n")
+      shorts.push("short: {nets} (test {at + 1})\n")
+    } else {
+      unexplained.push("unexplained: {nets} (test {at + 1} failed, but both halves passed)\n")
     }
   }
 
   shorts + unexplained
+}
+
+fn ModelTest.has_pair(self, a: Text, b: Text) -> Bool {
+  (@net == a and @group.has(b)) or (@net == b and @group.has(a))
+}
+
+// Returns false if there's nothing to repair.
+fn Model.repair(edit self, given: [Text], max_group: Limit) -> Bool {
+  open = @tests.filter(planned => @is_open(planned))
+  in_findings = open.flat_map(planned => planned.group + [planned.net])
+  nets = names.filter(net => if given.is_empty() { in_findings.has(net) } else { given.has(net) })
+  if nets.is_empty() { return false }
+
+  were_open = @findings()
+  earlier = copy @tests
+  for edit planned in @tests { planned.named_since.extend(nets) }
+  for at, net in nets {
+    partners = names.filter(other => earlier.any(planned => planned.has_pair(net, other)))
+    for group in partners.filter(other => not nets[..at].has(other)).chunks(max_group) {
+      @tests.push(ModelTest { net, group })
+    }
+  }
+
+  @repair_count += 1
+  tests = (@tests.size - earlier.size).with_noun("test", "tests")
+  @history.add("repair {@repair_count}: {nets.join(" ")} ({tests})\n")
+  still_open = @findings()
+  for line in were_open {
+    if not still_open.has(line) { @history.add("was {line}") }
+  }
+
+  true
+}
+
+fn Model.report(self) -> Text {
+  open = @findings()
+  done = @tests.count(planned => planned.result != "")
+  verdict = if done < @tests.size {
+    "unfinished"
+  } else if not open.is_empty() {
+    "faulty"
+  } else if @repair_count > 0 {
+    "repaired"
+  } else {
+    "clean"
+  }
+
+  shorts = open.count(line => line.starts_with("short")).with_noun("short", "shorts")
+  var last =
+    "S,1: {verdict}, {done} of {@tests.size.with_noun("test", "tests")} done, {shorts} found"
+  if @repair_count > 0 { last.add(", {@repair_count.with_noun("repair", "repairs")}") }
+  "{@history}{open.join("")}{last}\n"
 }
 
 // The first and last nets are each near all of the others.
@@ -106,7 +174,40 @@ test "sheets and reports agree with a plain model" (files: List<ResultsFile>, ma
     }
 
     expect csv.rows(sheets.waiting_tests(job), ',') == model.sheet()
-    expect full(job) == "{model.findings()}{summary(job)}\n"
+    expect full(job) == model.report()
+  }
+}
+
+type NetPick = Int where 0 <= it < 9
+type Few<T> = List<T> where it.size <= 4
+
+// The tester runs every waiting test, and fails those at the places in `failing`. Then `nets` are
+// repaired.
+data Round { failing: List<Pick>, nets: Few<NetPick> }
+
+test "repairs agree with a plain model" (rounds: Few<Round>, max_group: Limit) {
+  var (job, model) = job_and_model(max_group)
+
+  // Two last rounds repair whatever is open, and pass its retests.
+  for round in rounds + [Round { failing: [], nets: [] }, Round { failing: [], nets: [] }] {
+    var place = 0
+    while model.tests.find_where(planned => planned.result == "") is some(at) {
+      has_failed = round.failing.any(pick => pick == place)
+      job.record(at, if has_failed { :fail } else { :pass })
+      expect model.record(at, if has_failed { "fail" } else { "pass" })
+      place += 1
+    }
+
+    expect full(job) == model.report()
+    given = round.nets.map(net => names[net])
+    if model.repair(given, max_group) {
+      repairs.record(edit job, given)
+    } else {
+      expect repairs.record(edit job, given) fails :nothing_to_repair
+    }
+
+    expect csv.rows(sheets.waiting_tests(job), ',') == model.sheet()
+    expect full(job) == model.report()
   }
 }
 

@@ -25,8 +25,22 @@ def pairs_of(row):
     return [frozenset((row["net"], other)) for other in row["group"].split()]
 
 
+def run_tests(job, rows, max_group, shorted):
+    """Runs the waiting tests in `rows`, and then their halves."""
+    while rows:
+        with open("results", "w", newline="") as file:
+            sheet = csv.DictWriter(file, rows[0].keys())
+            sheet.writeheader()
+            for row in rows:
+                assert 1 <= len(pairs_of(row)) <= max_group, (job, row)
+                sheet.writerow({**row, "result": "pass" if shorted.isdisjoint(pairs_of(row)) else "fail"})
+        run("record", job, "results")
+        rows = waiting_tests(job)
+
+
 def check_board(job, shapes, clearance, max_group, neighbours, shorted):
-    """Checks that just the neighbours are tested, once each, and just the shorts are reported."""
+    """Checks that just the neighbours are tested, once each, and just the shorts are reported.
+    Then repairs them."""
     with open("nets", "w") as file:
         file.writelines(net + "\n" for net in sorted({shape[1] for shape in shapes}))
     with open("geometry", "w") as file:
@@ -39,19 +53,28 @@ def check_board(job, shapes, clearance, max_group, neighbours, shorted):
     planned = [pair for row in rows for pair in pairs_of(row)]
     assert len(planned) == len(neighbours) and set(planned) == neighbours, (job, set(planned) ^ neighbours)
 
-    while rows:
-        with open("results", "w", newline="") as file:
-            sheet = csv.DictWriter(file, rows[0].keys())
-            sheet.writeheader()
-            for row in rows:
-                assert 1 <= len(pairs_of(row)) <= max_group, (job, row)
-                sheet.writerow({**row, "result": "pass" if shorted.isdisjoint(pairs_of(row)) else "fail"})
-        run("record", job, "results")
-        rows = waiting_tests(job)
-
+    run_tests(job, rows, max_group, shorted)
     lines = run("report", job, exit_code=1 if shorted else 0).splitlines()[:-1]
     reported = [frozenset((line.split()[1], line.split()[3])) for line in lines]
     assert len(reported) == len(shorted) and set(reported) == shorted, (job, lines)
+    if shorted:
+        check_repair(job, max_group, neighbours, shorted)
+
+
+def check_repair(job, max_group, neighbours, shorted):
+    """Mends every short. Checks that just their nets' pairs are retested, once each."""
+    nets = frozenset().union(*shorted)
+    expected = {pair for pair in neighbours if pair & nets}
+    printed = run("repair", job)
+    rows = waiting_tests(job)
+    planned = [pair for row in rows for pair in pairs_of(row)]
+    assert len(planned) == len(expected) and set(planned) == expected, (job, set(planned) ^ expected)
+    assert printed.startswith(f"{job}: repair 1, planned {len(rows):,} test"), printed
+    assert f" for {len(planned):,} pair" in printed, printed
+
+    run_tests(job, rows, max_group, set())
+    lines = run("report", job, exit_code=4).splitlines()[1:-1]
+    assert len(lines) == len(shorted) and all(line.startswith("was short: ") for line in lines), (job, lines)
 
 
 def check_crashing_index(job, clearance, max_group, neighbours, crash_after):

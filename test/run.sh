@@ -40,3 +40,21 @@ for round in 1 2; do
 done
 expect_exit 1 report job
 expect_lines out 'short: D1 to D2 (test 5)' 'SN1: faulty, 5 of 5 tests done, 1 short found'
+
+# D2 is repaired, and its retest passes.
+expect_exit 0 repair job D2
+expect_lines out 'SN1: repair 1, planned 1 test for 2 pairs of nets'
+"$PROGRAM" tests job | sed 's/,$/,pass/' > results3.csv
+expect_exit 0 record job results3.csv
+expect_exit 4 report job
+expect_lines out 'repair 1: D2 (1 test)' 'was short: D1 to D2 (test 5)' \
+  'SN1: repaired, 6 of 6 tests done, 0 shorts found, 1 repair'
+
+# A net's name may look like an option, or like a file that the program mustn't be given.
+printf '%s\n' --help /dev/null > odd.nets
+printf '%s\n' 'round --help 1 0 0 100' 'round /dev/null 1 200 0 100' end > odd.geo
+expect_exit 0 plan odd --board SN2 --nets odd.nets --geometry odd.geo --clearance 200 --max-group 4
+"$PROGRAM" tests odd | sed 's/,$/,pass/' > odd.csv
+expect_exit 0 record odd odd.csv
+expect_exit 0 repair odd /dev/null -- --help
+expect_lines out 'SN2: repair 1, planned 1 test for 1 pair of nets'
