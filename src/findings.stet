@@ -92,14 +92,22 @@ pub fn closing_repair(job: Job, at: Size) -> Size? {
   }
 
   failed = job.entries[at].test
-  var unnamed = copy failed.group
-  for position, repair in job.repairs {
-    if at >= repair.first_test { continue }
-    unnamed.retain(member => not repair.nets.has(member))
-    if repair.nets.has(failed.net) or unnamed.is_empty() { return position }
+  var whole_group: Size = 0
+  for member in failed.group { whole_group = max(whole_group, next_repair(job, member, at)) }
+  closer = min(next_repair(job, failed.net, at), whole_group)
+  if closer < job.repairs.size { closer } else { none }
+}
+
+// The position of the first repair that named `net` after the test at `at` was planned. If there's
+// none, it's the position that the next repair will get.
+fn next_repair(job: Job, net: Net, at: Size) -> Size {
+  claim result <= job.repairs.size
+  claim every count in 0..=job.repairs.size {
+    is_named_since(job, net, at, count) == (result < count)
   }
 
-  none
+  job.repairs.find_where(repair => at < repair.first_test and repair.nets.has(net))
+    else job.repairs.size
 }
 
 // Whether the first `count` repairs have closed the finding of the test at `at`.
