@@ -11,8 +11,11 @@ pub fn verdict(job: Job) -> Verdict {
   claim (result is :repaired) == is_repaired(job)
 
   if job.entries.any(entry => entry.status is :waiting) { return :unfinished }
-  if not open_findings(job).is_empty() { return :faulty }
-  if job.repairs.is_empty() { :clean } else { :repaired }
+  if job.repairs.is_empty() {
+    return if job.entries.all(entry => entry.status is :passed) { :clean } else { :faulty }
+  }
+
+  if open_findings(job).is_empty() { :repaired } else { :faulty }
 }
 
 // Whether the board has had a repair, no test is waiting and no finding is open.
