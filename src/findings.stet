@@ -10,6 +10,11 @@ pub fn verdict(job: Job) -> Verdict {
   claim (result is :unfinished) == any entry in job.entries { entry.status is :waiting }
   claim (result is :repaired) == is_repaired(job)
 
+  // No pair of a repaired board goes out on a result from before its nets were worked on.
+  claim if result is :repaired and job.has_all_retests() { has_passed_every_pair(job) } by {
+    repaired_board_has_passed(job)
+  }
+
   if job.entries.any(entry => entry.status is :waiting) { return :unfinished }
   if job.repairs.is_empty() {
     return if job.entries.all(entry => entry.status is :passed) { :clean } else { :faulty }
@@ -96,7 +101,19 @@ pub fn closing_repair(job: Job, at: Size) -> Size? {
 
   failed = job.entries[at].test
   var whole_group: Size = 0
-  for member in failed.group { whole_group = max(whole_group, next_repair(job, member, at)) }
+  for done, member in failed.group {
+    invariant every count in 0..=job.repairs.size {
+      if done > 0 {
+        (whole_group < count)
+          == every named in failed.group[..done] { is_named_since(job, named, at, count) }
+      }
+    }
+
+    invariant done > 0 or whole_group == 0
+
+    whole_group = max(whole_group, next_repair(job, member, at))
+  }
+
   closer = min(next_repair(job, failed.net, at), whole_group)
   if closer < job.repairs.size { closer } else { none }
 }
@@ -157,5 +174,50 @@ pub proof fn short_is_found(job: Job, at: Size, a: Net, b: Net) {
 
   if job.entries[at].status is :failed_group(first) {
     short_is_found(job, if job.entries[first].test.covers(a, b) { first } else { first + 1 }, a, b)
+  }
+}
+
+spec fn has_passed_every_pair(job: Job) -> Bool {
+  every entry in job.entries {
+    every member in entry.test.group { has_passed_since_repair(job, entry.test.net, member) }
+  }
+}
+
+// Whether the pair has passed a test that was planned since either net was last repaired.
+spec fn has_passed_since_repair(job: Job, a: Net, b: Net) -> Bool {
+  any at, entry in job.entries {
+    entry.test.covers(a, b) and entry.status is :passed and every repair in job.repairs {
+      if repair.nets.has(a) or repair.nets.has(b) { repair.first_test <= at }
+    }
+  }
+}
+
+proof fn repaired_board_has_passed(job: Job) {
+  require is_repaired(job) and job.has_all_retests()
+  claim has_passed_every_pair(job)
+
+  prove every at, entry in job.entries {
+    every member in entry.test.group { has_passed_since_repair(job, entry.test.net, member) }
+  } by {
+    pair_has_passed(job, at, entry.test.net, member)
+  }
+}
+
+// The pair's last test is the one. If it had failed it would have halves or an open finding, and if
+// it came before a repair of either net, that would have planned another.
+proof fn pair_has_passed(job: Job, at: Size, a: Net, b: Net) {
+  require is_repaired(job) and job.has_all_retests()
+  require at < job.entries.size and job.entries[at].test.covers(a, b)
+  claim has_passed_since_repair(job, a, b)
+
+  if job.entries.find_last_where(entry => entry.test.covers(a, b)) is some(last) {
+    prove every repair in job.repairs {
+      if repair.nets.has(a) or repair.nets.has(b) { repair.first_test <= last }
+    }
+
+    prove job.entries[last].status is not :failed_group(_)
+    prove not is_closed(job, last, job.repairs.size) or job.entries[last].status is not :failed_pair
+    prove not is_open_finding(job, last)
+    prove job.entries[last].status is :passed
   }
 }

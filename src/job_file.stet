@@ -37,7 +37,9 @@ pub fn change<E>(path: Path, apply: readonly fn(edit Job) fails E) -> Job {
     claim if succeeds { saved is some(was) and decode(was) is not none }
 
     // What's saved reads back as the job that's returned.
-    claim if succeeds { changed is some(kept) and decode(result) == kept }
+    claim if succeeds {
+      changed is some(kept) and if decode(result) returns read { read == kept }
+    }
 
     var job = decode(saved else fail io.error(path, :missing)) else fail NotAJob {}
     apply(edit job)

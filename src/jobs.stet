@@ -31,6 +31,9 @@ pub type Job {
   claim every at in 0..@entries.size { is_followed_up(@entries, at) }
   claim every repair in @repairs { repair.fits(@net_names.size, @entries.size) }
   claim every method { @keeps(old self) }
+  claim every method {
+    if (old self).has_all_retests() { @has_all_retests() }
+  }
 
 pub Job is Bytes { is_saved = true }
 
@@ -76,6 +79,22 @@ pub spec fn Job.keeps(self, was: Job) -> Bool {
       @entries[at].test == entry.test
         and (entry.status is :waiting or @entries[at].status == entry.status)
     }
+}
+
+// Whether each repair was followed by a test of every earlier pair that has one of its nets. A job
+// with no repair has this, and each method keeps it. It would be too slow to test as a job is read.
+pub spec fn Job.has_all_retests(self) -> Bool {
+  every repair in @repairs {
+    every at, entry in @entries {
+      every member in entry.test.group {
+        if at < repair.first_test and (repair.nets.has(entry.test.net) or repair.nets.has(member)) {
+          any later in repair.first_test..@entries.size {
+            @entries[later].test.covers(entry.test.net, member)
+          }
+        }
+      }
+    }
+  }
 }
 
 pub fn Job.new(

@@ -98,10 +98,42 @@ pub fn retests(
 
   claim every retest in result { retest.fits(net_count, max_group) }
 
-  // Only one net of a pair lists the other, so that's the one that drives.
+  first_tests(partners_to_retest(earlier, repaired, net_count), max_group)
+}
+
+// By net, the partners that it's to drive against. Only one net of a pair lists the other.
+fn partners_to_retest(earlier: [Test], repaired: Set<Net>, net_count: Size) -> List<Set<Net>> {
+  proved require every planned in earlier {
+    planned.net < net_count
+      and every member in planned.group { member < net_count and member != planned.net }
+  }
+
+  claim result.size == net_count and are_valid(result) and are_from(result, earlier, repaired)
+  claim every planned in earlier {
+    every member in planned.group { has_pair_if_repaired(result, repaired, planned.net, member) }
+  }
+
   var partners = List.filled(net_count, Set<Net>())
-  for planned in earlier {
-    for member in planned.group {
+  for at, planned in earlier {
+    invariant partners.size == net_count
+      and are_valid(partners)
+      and are_from(partners, earlier, repaired)
+    invariant every done in earlier[..at] {
+      every member in done.group { has_pair_if_repaired(partners, repaired, done.net, member) }
+    }
+
+    for place, member in planned.group {
+      invariant partners.size == net_count
+        and are_valid(partners)
+        and are_from(partners, earlier, repaired)
+      invariant every done in earlier[..at] {
+        every other in done.group { has_pair_if_repaired(partners, repaired, done.net, other) }
+      }
+
+      invariant every other in planned.group[..place] {
+        has_pair_if_repaired(partners, repaired, planned.net, other)
+      }
+
       (first, second) = (min(planned.net, member), max(planned.net, member))
       if repaired.has(first) {
         partners[first].add(second)
@@ -111,5 +143,20 @@ pub fn retests(
     }
   }
 
-  first_tests(partners, max_group)
+  partners
+}
+
+// Whether only repaired nets have partners, and each such pair is in one of the tests.
+spec fn are_from(partners: [Set<Net>], earlier: [Test], repaired: Set<Net>) -> Bool {
+  every net in 0..partners.size {
+    every other in partners[net] {
+      repaired.has(net) and any planned in earlier { planned.covers(net, other) }
+    }
+  }
+}
+
+spec fn has_pair_if_repaired(partners: [Set<Net>], repaired: Set<Net>, a: Net, b: Net) -> Bool {
+  a < partners.size
+    and b < partners.size
+    and if repaired.has(a) or repaired.has(b) { partners[a].has(b) or partners[b].has(a) }
 }

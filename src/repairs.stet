@@ -19,7 +19,7 @@ pub fn record(edit job: Job, names: [Text]) {
     fails Refused.tests_waiting
   } else if not names.all(name => (old job).net_names.has(name)) {
     fails Refused.unknown_net(name) and names.has(name) and not (old job).net_names.has(name)
-  } else if names.is_empty() and findings.open_findings(old job).is_empty() {
+  } else if names.is_empty() and not has_open_finding(old job) {
     fails Refused.nothing_to_repair
   } else {
     succeeds
@@ -46,6 +46,10 @@ pub spec fn has_one_more_repair(was: Job, job: Job, names: [Text]) -> Bool {
     }
 }
 
+spec fn has_open_finding(job: Job) -> Bool {
+  any at in 0..job.entries.size { findings.is_open_finding(job, at) }
+}
+
 spec fn are_named(job: Job, nets: Set<Net>, names: [Text]) -> Bool {
   every net in nets { net < job.net_names.size and names.has(job.net_names[net]) }
     and every name in names {
@@ -62,11 +66,23 @@ spec fn are_open_nets(job: Job, nets: Set<Net>) -> Bool {
 }
 
 fn named_nets(job: Job, names: [Text]) -> Set<Net> {
+  claim if succeeds { are_named(job, result, names) }
+  claim if fails {
+    fails Refused.unknown_net(name) and names.has(name) and not job.net_names.has(name)
+  }
+
   var by_name = Map<Text, Net>()
-  for net, name in job.net_names { by_name[name] = net }
+  for net, name in job.net_names {
+    invariant every known, found in by_name { found < net and job.net_names[found] == known }
+    invariant every known in job.net_names[..net] { by_name.has(known) }
+
+    by_name[name] = net
+  }
 
   var nets = Set<Net>()
-  for name in names {
+  for done, name in names {
+    invariant are_named(job, nets, names[..done])
+
     nets.add(by_name.get(name) else fail Refused.unknown_net(name))
   }
 
@@ -74,11 +90,23 @@ fn named_nets(job: Job, names: [Text]) -> Set<Net> {
 }
 
 fn open_nets(job: Job) -> Set<Net> {
+  claim are_open_nets(job, result)
+  claim result.is_empty() == not has_open_finding(job)
+
   var nets = Set<Net>()
-  for at in findings.open_findings(job) {
+  open = findings.open_findings(job)
+  for done, at in open {
+    invariant every net: Net {
+      nets.has(net) == any seen in open[..done] {
+        job.entries[seen].test.net == net or job.entries[seen].test.group.has(net)
+      }
+    }
+
     nets.add(job.entries[at].test.net)
     nets.extend(job.entries[at].test.group)
   }
 
+  prove if open.first() is some(at) { nets.has(job.entries[at].test.net) }
+  prove if nets.keys().first() is some(net) { nets.has(net) }
   nets
 }

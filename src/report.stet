@@ -29,38 +29,64 @@ pub fn full(job: Job) -> Text {
   claim result == report_of(job)
 
   var sections = List.filled_by(job.repairs.size + 1, section => heading(job, section))
+  add_shorts(edit sections, job)
+  add_unexplained(edit sections, job)
+
+  var text = ""
+  for done, section in sections {
+    invariant text == range_list(0, done).flat_map(each => section_of(job, each))
+
+    prove section == section_of(job, done)
+    text.add(section)
+  }
+
+  text + summary(job) + "\n"
+}
+
+fn add_shorts(edit sections: List<Text>, job: Job) {
+  require sections.size == job.repairs.size + 1
+  claim sections.size == (old sections).size and every section, text in sections {
+    text == (old sections)[section] + short_lines(job, section)
+  }
+
   shorts = findings.shorts(job)
+  spec positions = shorts.map(short => Int(short.at))
   for done, short in shorts {
-    invariant sections.size == job.repairs.size + 1 and every section, text in sections {
+    invariant sections.size == (old sections).size and every section, text in sections {
       text
-        == heading_of(job, section) + shorts[..done]
-          .map(each => Int(each.at))
-          .flat_map(at => listed(job, section, at, short_line(job, at)))
+        == (old sections)[section]
+          + positions[..done].flat_map(at => listed(job, section, at, short_line(job, at)))
     }
 
     pair = "{job.net_names[short.net]} to {job.net_names[short.other]}"
     line = "short: {pair} (test {sheets.test_number(short.at)})\n"
+    prove line == short_line(job, positions[done])
     add_finding(edit sections, job, short.at, line)
+  }
+}
+
+fn add_unexplained(edit sections: List<Text>, job: Job) {
+  require sections.size == job.repairs.size + 1
+  claim sections.size == (old sections).size and every section, text in sections {
+    text == (old sections)[section] + unexplained_lines(job, section)
   }
 
   unexplained = findings.unexplained(job)
+  spec positions = unexplained.map(at => Int(at))
   for done, at in unexplained {
-    invariant sections.size == job.repairs.size + 1 and every section, text in sections {
+    invariant sections.size == (old sections).size and every section, text in sections {
       text
-        == heading_of(job, section)
-          + short_lines(job, section)
-          + unexplained[..done]
-            .map(each => Int(each))
-            .flat_map(each => listed(job, section, each, unexplained_line(job, each)))
+        == (old sections)[section] + positions[..done].flat_map(
+          each => listed(job, section, each, unexplained_line(job, each))
+        )
     }
 
     failed = job.entries[at].test
     nets = "{job.net_names[failed.net]} to {sheets.group_names(job, failed.group)}"
     line = "unexplained: {nets} (test {sheets.test_number(at)} failed, but both halves passed)\n"
+    prove line == unexplained_line(job, positions[done])
     add_finding(edit sections, job, at, line)
   }
-
-  sections.join("") + summary(job) + "\n"
 }
 
 // The last section has the open findings, and no heading.
