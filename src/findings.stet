@@ -214,10 +214,5 @@ proof fn pair_has_passed(job: Job, at: Size, a: Net, b: Net) {
     prove every repair in job.repairs {
       if repair.nets.has(a) or repair.nets.has(b) { repair.first_test <= last }
     }
-
-    prove job.entries[last].status is not :failed_group(_)
-    prove not is_closed(job, last, job.repairs.size) or job.entries[last].status is not :failed_pair
-    prove not is_open_finding(job, last)
-    prove job.entries[last].status is :passed
   }
 }

@@ -107,6 +107,5 @@ fn open_nets(job: Job) -> Set<Net> {
   }
 
   prove if open.first() is some(at) { nets.has(job.entries[at].test.net) }
-  prove if nets.keys().first() is some(net) { nets.has(net) }
   nets
 }

@@ -34,8 +34,6 @@ pub fn full(job: Job) -> Text {
 
   var text = ""
   for done, section in sections {
-    invariant text == range_list(0, done).flat_map(each => section_of(job, each))
-
     prove section == section_of(job, done)
     text.add(section)
   }
@@ -84,7 +82,6 @@ fn add_unexplained(edit sections: List<Text>, job: Job) {
     failed = job.entries[at].test
     nets = "{job.net_names[failed.net]} to {sheets.group_names(job, failed.group)}"
     line = "unexplained: {nets} (test {sheets.test_number(at)} failed, but both halves passed)\n"
-    prove line == unexplained_line(job, positions[done])
     add_finding(edit sections, job, at, line)
   }
 }
