@@ -38,7 +38,7 @@ None.
 - No job is saved if the index can't be rebuilt, or if it's rebuilt from a geometry file that has changed.
 - Geometry that isn't a regular file, or whose path isn't UTF-8, is refused before the net list is read. Standard input is refused however it's given.
 - Geometry in /dev, /proc or /sys is refused before the program starts, with exit code 2 and in the runtime's words, which don't include `regular`.
-- If `plan`, `record` or `repair` can't print its summary, it exits with 101, but the job has been saved.
+- If `plan`, `record` or `repair` can't print its summary, it exits with 101, but the job has been saved. A repair that's given again is then refused for its waiting tests, or counts twice if it needed none.
 - A repair may name any of the job's nets, in any order, and a repeat counts once. With no names, it takes the driven net and the whole group of every open finding.
 - A repair gives each planned pair with a named net exactly one new test, and no other pair any. One that needs no tests still counts, and there's no limit on repairs.
 - In a repair's tests the named nets drive, in net-list order. Each takes its partners in net-list order, except named nets before it, in full groups and then one of the rest.

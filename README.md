@@ -1,6 +1,6 @@
 # shorts
 
-Plans a bare board's tests for shorts. It asks the C neighbour index in nindex/ which nets lie within the clearance of each net, and plans tests that drive one net against a merged group of its neighbours. A group that fails is halved and retested, until each short is pinned to one pair. If the index crashes, the planner rebuilds it and goes on.
+Plans a bare board's tests for shorts. It asks the C neighbour index in nindex/ which nets lie within the clearance of each net, and plans tests that drive one net against a merged group of its neighbours. A group that fails is halved and retested, until each short is pinned to one pair. After a repair, it retests just the pairs of the nets that were worked on. If the index crashes, the planner rebuilds it and goes on.
 
 ## Running it
 `stet build` writes tmp/main, which needs the folder main.foreign beside it. Building needs a C compiler.
@@ -29,9 +29,27 @@ The report is:
     short: D1 to D2 (test 5)
     SN1: faulty, 5 of 5 tests done, 1 short found
 
-`report` exits with 0 for a clean board, 1 for a faulty one, and 3 while tests are waiting. Any command exits with 2 if it refuses its input.
+`report` exits with 0 for a clean board, 1 for a faulty one, 3 while tests are waiting, and 4 for a repaired one. Any command exits with 2 if it refuses its input.
 
-**Give each new job a serial of its own,** such as SN1-R1 for SN1 after a repair. Only the serial tells one job's results from another's. If two jobs share one, an old results file can pass tests that were never run, and a shorted board can be called clean.
+**Give each new job a serial of its own,** even if it's for a board that has had one before. Only the serial tells one job's results from another's. If two jobs share one, an old results file can pass tests that were never run, and a shorted board can be called clean.
+
+## After a repair
+Record a repair in the board's own job, once no test is waiting, by naming the nets that were worked on. Names that begin with a dash go after `--`. With no names, `repair` takes every net in an open finding.
+
+    tmp/main repair tmp/SN1.job D2
+    tmp/main tests tmp/SN1.job | sed 's/,$/,pass/' > tmp/results.csv
+    tmp/main record tmp/SN1.job tmp/results.csv
+    tmp/main report tmp/SN1.job
+
+A repair can make new shorts, so every planned pair with a named net gets one new test. Those are listed, recorded and halved like any others. Here they pass, and the report is:
+
+    repair 1: D2 (1 test)
+    was short: D1 to D2 (test 5)
+    SN1: repaired, 6 of 6 tests done, 0 shorts found, 1 repair
+
+A finding is a short or an unexplained failure. It's open until repairs made after its test was planned have, between them, named its driven net or every net of its group. A board is faulty while a finding is open, and one that has had a repair is never called clean.
+
+Jobs from before `repair` existed can be repaired. But those older builds refuse, as damaged, any job that this one has saved.
 
 ## The board's files
 The net list has one name on each line. A name has no spaces.
@@ -61,10 +79,16 @@ Tests and results:
 - A row is accepted exactly when it repeats a test's board, number, net and group, and doesn't contradict that test's result. Its `pass` or `fail` is recorded against that test. No row is passed over, and no test gets a result that no row gave it. This proof starts from the rows that the CSV library reads, and ends at the changed job, before it's saved.
 - Recording a result loses no test, and changes no other result.
 
+Repairs:
+- A repair is refused exactly when a test is waiting, a name isn't one of the job's nets, or there's no name and no open finding, in that order. Otherwise it's of just the named nets, or with no names, just those in the open findings. This proof ends at the changed job, before it's saved.
+- Every planned pair with one of those nets gets a new test, which one of them drives, and no other pair does.
+- A repair loses or changes no test, no result and no earlier repair.
+- A board is called repaired only if every planned pair has passed a test planned since either of its nets was last repaired. This covers any job that the commands can make, and not a file that was forged along with its checksum.
+
 The report:
-- `report` prints one line for each failed test of a single pair, with those two nets' names, and calls no other pair shorted. Its lines for unexplained failures and its summary are exact too.
+- `report` prints one line for each failed test of a single pair, with those two nets' names, and calls no other pair shorted. Its lines for unexplained failures and repairs, and its summary, are exact too. Each finding is listed under the repair that closed it, or else as open.
 - If the tester never passes a test that covers a planned pair, a finished job lists that pair.
-- If `report` prints its report, it exits with 0 exactly when every test has passed, with 3 exactly when one is waiting, and otherwise with 1.
+- If `report` prints its report, it exits with 0 exactly when every test has passed and there's been no repair, with 3 exactly when a test is waiting, with 4 exactly when there's been a repair and no test is waiting or finding open, and otherwise with 1.
 
 The job file:
 - The bytes that are saved read back as the same job. If any one of them changes, the file is refused.
@@ -73,7 +97,7 @@ The job file:
 ## What's checked as it runs
 - Each list from the C index holds valid net ids, and never the net itself.
 - Before each search, the index still holds the same geometry, going by a checksum.
-- A job file, when it's read, keeps the rules above about groups and retests.
+- A job file, when it's read, keeps the rules above about groups and their halves, and its repairs refer only to its own nets and tests.
 
 ## What's only tested
 - The C index and its glue. They're compared with a plain model on random boards, and tried on a dense board and on two neighbours that each have 70,000 others. The proofs cover the pairs that the index reports, and not that it finds them all. A net that got no list relies on its neighbours' lists naming it.
@@ -81,9 +105,10 @@ The job file:
 - That standard input, and a name that isn't UTF-8, are refused as geometry, and that the index checks the kind of file again at each load.
 - Recovery from the index's crashes, in a search, in a rebuild and in the first load. To cause them, set `NINDEX_CRASH_AFTER=N`, and each index crashes once it has found more than N neighbours. test/load_crashes.py kills the index as it opens the geometry, and needs Linux's file leases.
 - That each pair is in just one of the first tests, and that `plan` reads the net list and the geometry from the files that were named.
+- That a repair retests each pair just once, the order and filling of its groups, and the line that `repair` prints. Repairs and their reports are compared with a plain model.
 - That every net in the net list is read, and that the CSV library turns a results file into the right rows.
 - Reading the command line, and the wording and exit code of a refusal.
-- That `record` saves the job that it changed, or nothing if a row is refused.
+- That `record` and `repair` save the job that they changed, or nothing if they refuse.
 - That a job survives a kill, a power loss or a failing disk, and two commands at once.
 
-The tests include a board of 100,000 nets. One of a million nets and three million pairs took 10 seconds to plan, and under a second for each other command.
+The tests include a board of 100,000 nets. One of a million nets and three million pairs took 10 seconds to plan, and a second or two for each other command, even a repair of every net.
