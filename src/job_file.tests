@@ -52,6 +52,13 @@ test "an earlier build's job can be repaired, and the repair is saved" {
   expect decode(encode(job)) == job
 }
 
+test "a job from before `--now` can be repaired while its tests are waiting" {
+  var job = decode(each(checked, planned)) else panic("the job was refused")
+  job.repair(Set.of([5]))
+  expect job.entries.map(entry => entry.test.group) == [[1, 2, 3, 4], [5], [3, 5], [0, 4]]
+  expect decode(encode(job)) == job
+}
+
 test "a file with no checksum is refused, whole or with any bit flipped" {
   expect decode(unchecked) is none
   for at in 0..unchecked.size {

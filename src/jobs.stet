@@ -150,10 +150,9 @@ pub fn Job.record(edit self, at: Size, outcome: Outcome) {
   }
 }
 
-// Records that these nets were worked on, and plans their retests.
+// Records that these nets were worked on, and plans their retests. A waiting test can't stand in
+// for a retest, since the tester may have run it before the repair.
 pub fn Job.repair(edit self, take nets: Set<Net>) {
-  // A test that's still to be run, or its halves, would otherwise be of the repaired board.
-  proved require every entry in @entries { entry.status is not :waiting }
   proved require every net in nets { net < @net_names.size }
 
   // No test or result is lost or changed.

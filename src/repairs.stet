@@ -13,9 +13,10 @@ pub fn Refused.message(self) -> Text {
   }
 }
 
-// Records a repair of the nets that `names` stands for, and plans its retests.
-pub fn record(edit job: Job, names: [Text]) {
-  claim if (old job).entries.any(entry => entry.status is :waiting) {
+// Records a repair of the nets that `names` stands for, and plans its retests. With `now`, it goes
+// ahead even if tests are waiting.
+pub fn record(edit job: Job, names: [Text], now: Bool = false) {
+  claim if not now and (old job).entries.any(entry => entry.status is :waiting) {
     fails Refused.tests_waiting
   } else if not names.all(name => (old job).net_names.has(name)) {
     fails Refused.unknown_net(name) and names.has(name) and not (old job).net_names.has(name)
@@ -28,7 +29,7 @@ pub fn record(edit job: Job, names: [Text]) {
   claim if fails { identical(job, old job) }
   claim if succeeds { has_one_more_repair(old job, job, names) }
 
-  if job.entries.any(entry => entry.status is :waiting) { fail Refused.tests_waiting }
+  if not now and job.entries.any(entry => entry.status is :waiting) { fail Refused.tests_waiting }
   nets = if names.is_empty() { open_nets(job) } else { named_nets(job, names) }
   if nets.is_empty() { fail Refused.nothing_to_repair }
   job.repair(nets)

@@ -28,3 +28,52 @@ test "the refusals come in order, and change nothing" {
   expect record(edit job, []) fails :nothing_to_repair
   expect job == finished
 }
+
+test "with `now`, the other refusals still come in order, and change nothing" {
+  var job = star_job(5)
+  expect record(edit job, ["A", "Z"], now: true) fails :unknown_net("Z")
+  expect record(edit job, [], now: true) fails :nothing_to_repair
+  expect job == star_job(5)
+}
+
+test "waiting tests stay as they are, and are halved after the repair's tests" {
+  var job = star_job(3)
+  record(edit job, ["E"], now: true)
+  expect job.entries[..2] == star_job(3).entries
+  expect job.repairs[0].first_test == 2 and job.repairs[0].test_count == 1
+
+  job.record(0, :fail)
+  expect job.entries.map(entry => entry.test.group) == [[1, 2, 3], [4, 5], [0], [1], [2, 3]]
+}
+
+test "a failed group isn't a finding while either half is waiting" {
+  var job = star_job(5)
+  job.record(0, :fail)
+  expect record(edit job, [], now: true) fails :nothing_to_repair
+
+  (first, last) = each((1, 2), (2, 1))
+  job.record(first, :pass)
+  expect record(edit job, [], now: true) fails :nothing_to_repair
+
+  job.record(last, :pass)
+  record(edit job, [], now: true)
+  expect job.repairs[0].nets == Set.of([0, 1, 2, 3, 4, 5])
+}
+
+test "a pass from before a repair can't hide a short that the repair made" {
+  // The tester has passed both tests, but its results come in after B is shorted to GND.
+  var job = star_job(3)
+  record(edit job, ["B"], now: true)
+  for at in 0..2 { job.record(at, :pass) }
+  expect findings.verdict(job) == :unfinished
+
+  run_tests(edit job, [2])
+  expect findings.verdict(job) == :faulty
+}
+
+test "one repair's waiting test doesn't stand in for the next one's" {
+  var job = star_job(5)
+  run_tests(edit job)
+  for _ in 0..2 { record(edit job, ["B"], now: true) }
+  expect job.repairs.map(repair => repair.test_count) == [1, 1]
+}
