@@ -23,7 +23,8 @@ type Command =
   // record the tester's results, and plan any retests
   | record(job: cli.File, results: ResultFiles)
   // record a repair of these nets, or else of those in the open findings, and plan their retests
-  | repair(job: cli.File, nets: List<Text>)
+  // (with --now, even while tests are waiting)
+  | repair(job: cli.File, nets: List<Text>, Repair)
   | report(job: cli.File)  // print the repairs, the shorts that have been found, and the verdict
 
 data Plan {
@@ -34,10 +35,15 @@ data Plan {
   max_group: MaxGroup,   // the most nets that the fixture can merge
 }
 
+data Repair {
+  now: Bool,  // go ahead even though tests are waiting, and leave those as they are
+}
+
 type ResultFiles = List<cli.File> where it.size > 0
 type Serial = Text where net_list.is_word(it), "must be one word"
 
 Command is cli.Cli
+Repair is cli.Cli
 
 Plan is cli.Cli {
   board as "--board SERIAL", clearance as "--clearance MICROMETRES"
@@ -200,13 +206,13 @@ fn record(file: cli.File, results: [cli.File]) {
   Console.print(report.summary(job))
 }
 
-fn repair(file: cli.File, names: [Text]) {
-  // The repair is of the nets and in the job that the user named.
+fn repair(file: cli.File, names: [Text], options: Repair) {
+  // The repair is the one that the user asked for, in the job that they named.
   claim before job_file.change(path, _) { path == file.path() }
-  claim before repairs.record(_, given) { given == names }
+  claim before repairs.record(_, given, now) { given == names and now == options.now }
 
   job = job_file.change(file.path(), (edit job) => {
-    repairs.record(edit job, names) catch e { fail refusal(file, e.message()) }
+    repairs.record(edit job, names, options.now) catch e { fail refusal(file, e.message()) }
   }) catch job_file.NotAJob(e) {
     fail refusal(file, "{e}")
   }
@@ -248,7 +254,7 @@ fn run(command: Command) -> u8 {
       :plan(file, options) => plan(file, options) returned _ and result == 0
       :tests(file) => print_tests(file) returned _ and result == 0
       :record(file, results) => record(file, results) returned _ and result == 0
-      :repair(file, names) => repair(file, names) returned _ and result == 0
+      :repair(file, names, options) => repair(file, names, options) returned _ and result == 0
       :report(file) => last print_report(file) returned code and result == code
     }
   }
@@ -257,7 +263,7 @@ fn run(command: Command) -> u8 {
     :plan(file, options) => plan(file, options)
     :tests(file) => print_tests(file)
     :record(file, results) => record(file, results)
-    :repair(file, names) => repair(file, names)
+    :repair(file, names, options) => repair(file, names, options)
     :report(file) => return print_report(file)
   }
 

@@ -180,7 +180,7 @@ test "a board is repaired twice in its own job" with scenarios {
     expect run_command("repair job D2 RESET +5V D2")
       == CommandResult { stdout: "SN1: repair 1, planned 2 tests for 3 pairs of nets\n" }
     expect run_command("repair job CLK")
-      == refused("job: tests are still waiting, so record their results first")
+      == refused("job: tests are still waiting, so record their results first, or use --now")
     expect run_command("tests job").stdout == "{header}SN1,9,+5V,GND,\nSN1,10,D2,GND D1,\n"
     write_file(
       "c",
@@ -264,5 +264,80 @@ test "a repair and another command at once act as if one ran after the other" wi
   with_short(() => {
     write_file("retested", "{header}SN1,6,D2,GND D1,pass\n")
     check_concurrent(first, second, reads: ["tests job", "report job"])
+  })
+}
+
+test "a board is repaired before its tests are finished" with scenarios {
+  with_tool(() => {
+    expect run_command(plan_command(max_group: 2)).stdout
+      == "SN1: planned 4 tests for 7 pairs of nets\n"
+    expect run_command("repair job --now")
+      == refused("job: no net was named and no finding is open, so there's nothing to repair")
+    write_file("a", "{header}SN1,2,GND,D0 D1,pass\nSN1,3,GND,D2,pass\nSN1,4,D1,D0 D2,fail\n")
+    write_file("b", "{header}SN1,5,D1,D0,pass\nSN1,6,D1,D2,fail\n")
+    expect run_command("record job a b")
+      == CommandResult { stdout: "SN1: unfinished, 5 of 6 tests done, 1 short found\n" }
+
+    expect run_command("repair job D2")
+      == refused("job: tests are still waiting, so record their results first, or use --now")
+    expect run_command("repair job --now")
+      == CommandResult { stdout: "SN1: repair 1, planned 3 tests for 4 pairs of nets\n" }
+    expect run_command("tests job") == CommandResult {
+      stdout: "{header}SN1,1,GND,+5V CLK,\nSN1,7,D1,GND D0,\nSN1,8,D1,D2,\nSN1,9,D2,GND,\n",
+    }
+
+    write_file(
+      "c",
+      "{header}SN1,1,GND,+5V CLK,fail\nSN1,7,D1,GND D0,pass\nSN1,8,D1,D2,pass\nSN1,9,D2,GND,pass\n",
+    )
+    write_file("d", "{header}SN1,10,GND,+5V,pass\nSN1,11,GND,CLK,fail\n")
+    summary = "SN1: faulty, 11 of 11 tests done, 1 short found, 1 repair\n"
+    expect run_command("record job c d") == CommandResult { stdout: summary }
+    expect run_command("report job") == CommandResult {
+      exit_code: 1,
+      stdout: "repair 1: D1 D2 (3 tests)\n"
+        + "was short: D1 to D2 (test 6)\n"
+        + "short: GND to CLK (test 11)\n"
+        + summary,
+    }
+  })
+}
+
+test "--now may come before, among or after the names" with scenarios {
+  arguments = each("--now job CLK D2", "job --now CLK D2", "job CLK --now D2", "job CLK D2 --now")
+  with_job(() => {
+    waiting = run_command("tests job").stdout
+    expect run_command("repair {arguments}")
+      == CommandResult { stdout: "SN1: repair 1, planned 2 tests for 3 pairs of nets\n" }
+    expect run_command("tests job").stdout == "{waiting}SN1,4,CLK,GND,\nSN1,5,D2,GND D1,\n"
+  })
+}
+
+test "after --, --now is a net's name" with scenarios {
+  with_job(() => {
+    saved = read_file_bytes("job")
+    expect run_command("repair job -- --now")
+      == refused("job: tests are still waiting, so record their results first, or use --now")
+    expect run_command("repair job --now -- --now")
+      == refused("job: this job has no net named --now")
+    expect read_file_bytes("job") == saved
+  })
+}
+
+test "the help describes --now" with scenarios {
+  with_tool(() => {
+    expect run_command("repair --help").stdout.contains("--now")
+    expect run_command("--help").stdout.contains("--now")
+  })
+}
+
+test "whatever fails, a repair with --now is saved whole or not at all" with scenarios {
+  with_job(() => check_all_or_nothing("repair job --now D2", reads: ["tests job", "report job"]))
+}
+
+test "a repair with --now and another command at once act as if they took turns" with scenarios {
+  second = each("record job first", "record job fails", "repair job --now CLK", "repair job CLK")
+  with_job(() => {
+    check_concurrent("repair job --now D2", second, reads: ["tests job", "report job"])
   })
 }

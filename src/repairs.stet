@@ -7,7 +7,7 @@ pub type Refused = tests_waiting | unknown_net(name: Text) | nothing_to_repair
 
 pub fn Refused.message(self) -> Text {
   match self {
-    :tests_waiting => "tests are still waiting, so record their results first"
+    :tests_waiting => "tests are still waiting, so record their results first, or use --now"
     :unknown_net(name) => "this job has no net named {name}"
     :nothing_to_repair => "no net was named and no finding is open, so there's nothing to repair"
   }

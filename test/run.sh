@@ -58,3 +58,14 @@ expect_exit 0 plan odd --board SN2 --nets odd.nets --geometry odd.geo --clearanc
 expect_exit 0 record odd odd.csv
 expect_exit 0 repair odd /dev/null -- --help
 expect_lines out 'SN2: repair 1, planned 1 test for 1 pair of nets'
+
+# A net named --now is repaired while its test is waiting, with the option on either side of the job.
+printf '%s\n' --now GND > now.nets
+printf '%s\n' 'round --now 1 0 0 100' 'round GND 1 200 0 100' end > now.geo
+expect_exit 0 plan now --board SN3 --nets now.nets --geometry now.geo --clearance 200 --max-group 4
+expect_exit 2 repair now -- --now
+expect_exit 0 repair now --now -- --now
+expect_lines out 'SN3: repair 1, planned 1 test for 1 pair of nets'
+expect_exit 0 repair --now now GND
+expect_exit 0 tests now
+expect_lines out board,test,net,group,result SN3,1,--now,GND, SN3,2,--now,GND, SN3,3,GND,--now,
