@@ -22,10 +22,11 @@ data ModelTest {
   result: Text = "",
   halves: List<Int> = [],
   named_since: List<Text> = [],  // The nets that were repaired after it was planned.
+  closed_by: Int? = none,  // The repair that closes its finding, whenever it turns out to have one.
 }
 
-// `history` is the report's lines for the repairs.
-type Model { tests: List<ModelTest>, history: Text = "", repair_count: Int = 0 }
+// `repairs` has the report's line for each repair.
+type Model { tests: List<ModelTest>, repairs: List<Text> = [] }
 
 fn Model.cells(self, at: Int, result: Str) -> List<Text> {
   ["S,1", "{at + 1}", @tests[at].net, @tests[at].group.join(" "), result]
@@ -47,6 +48,10 @@ fn Model.record(edit self, at: Int, result: Str) -> Bool {
   true
 }
 
+fn Model.waiting(self) -> List<Int> {
+  List.filled_by(@tests.size, at => Int(at)).filter(at => @tests[at].result == "")
+}
+
 fn Model.sheet(self) -> List<List<Text>> {
   var rows: List<List<Text>> = [columns]
   for at, planned in @tests {
@@ -56,18 +61,15 @@ fn Model.sheet(self) -> List<List<Text>> {
   rows
 }
 
-fn Model.is_open(self, planned: ModelTest) -> Bool {
-  planned.result == "fail"
-    and planned.halves.all(half => @tests[half].result == "pass")
-    and not planned.named_since.has(planned.net)
-    and not planned.group.all(member => planned.named_since.has(member))
+fn Model.is_finding(self, planned: ModelTest) -> Bool {
+  planned.result == "fail" and planned.halves.all(half => @tests[half].result == "pass")
 }
 
-// The lines for the open findings.
-fn Model.findings(self) -> List<Text> {
+// The lines for the findings that this repair closed, or with none, for the open ones.
+fn Model.findings(self, closed_by: Int?) -> List<Text> {
   var shorts = List<Text>(), unexplained = List<Text>()
   for at, planned in @tests {
-    if not @is_open(planned) { continue }
+    if not @is_finding(planned) or planned.closed_by != closed_by { continue }
     nets = "{planned.net} to {planned.group.join(" ")}"
     if planned.group.size == 1 {
       shorts.push("short: {nets} (test {at + 1})\n")
@@ -85,14 +87,19 @@ fn ModelTest.has_pair(self, a: Text, b: Text) -> Bool {
 
 // Returns false if there's nothing to repair.
 fn Model.repair(edit self, given: [Text], max_group: Limit) -> Bool {
-  open = @tests.filter(planned => @is_open(planned))
+  open = @tests.filter(planned => @is_finding(planned) and planned.closed_by is none)
   in_findings = open.flat_map(planned => planned.group + [planned.net])
   nets = names.filter(net => if given.is_empty() { in_findings.has(net) } else { given.has(net) })
   if nets.is_empty() { return false }
 
-  were_open = @findings()
   earlier = copy @tests
-  for edit planned in @tests { planned.named_since.extend(nets) }
+  for edit planned in @tests {
+    planned.named_since.extend(nets)
+    is_closed = planned.named_since.has(planned.net)
+      or planned.group.all(member => planned.named_since.has(member))
+    if is_closed and planned.closed_by is none { planned.closed_by = @repairs.size }
+  }
+
   for at, net in nets {
     partners = names.filter(other => earlier.any(planned => planned.has_pair(net, other)))
     for group in partners.filter(other => not nets[..at].has(other)).chunks(max_group) {
@@ -100,25 +107,25 @@ fn Model.repair(edit self, given: [Text], max_group: Limit) -> Bool {
     }
   }
 
-  @repair_count += 1
   tests = (@tests.size - earlier.size).with_noun("test", "tests")
-  @history.add("repair {@repair_count}: {nets.join(" ")} ({tests})\n")
-  still_open = @findings()
-  for line in were_open {
-    if not still_open.has(line) { @history.add("was {line}") }
-  }
-
+  @repairs.push("repair {@repairs.size + 1}: {nets.join(" ")} ({tests})\n")
   true
 }
 
 fn Model.report(self) -> Text {
-  open = @findings()
+  var history = ""
+  for at, repair in @repairs {
+    history.add(repair)
+    for line in @findings(at) { history.add("was {line}") }
+  }
+
+  open = @findings(none)
   done = @tests.count(planned => planned.result != "")
   verdict = if done < @tests.size {
     "unfinished"
   } else if not open.is_empty() {
     "faulty"
-  } else if @repair_count > 0 {
+  } else if @repairs.size > 0 {
     "repaired"
   } else {
     "clean"
@@ -127,8 +134,8 @@ fn Model.report(self) -> Text {
   shorts = open.count(line => line.starts_with("short")).with_noun("short", "shorts")
   var last =
     "S,1: {verdict}, {done} of {@tests.size.with_noun("test", "tests")} done, {shorts} found"
-  if @repair_count > 0 { last.add(", {@repair_count.with_noun("repair", "repairs")}") }
-  "{@history}{open.join("")}{last}\n"
+  if @repairs.size > 0 { last.add(", {@repairs.size.with_noun("repair", "repairs")}") }
+  "{history}{open.join("")}{last}\n"
 }
 
 // The first and last nets are each near all of the others.
@@ -209,6 +216,67 @@ test "repairs agree with a plain model" (rounds: Few<Round>, max_group: Limit) {
     expect csv.rows(sheets.waiting_tests(job), ',') == model.sheet()
     expect full(job) == model.report()
   }
+}
+
+// The tester answers just some of the waiting tests, and then `nets` are repaired.
+data EarlyRound { answers: List<(Pick, Bool)>, nets: Few<NetPick>, now: Bool }
+
+test "repairs while tests are waiting agree with a plain model" (
+  rounds: Few<EarlyRound>,
+  max_group: Limit,
+) {
+  var (job, model) = job_and_model(max_group)
+  for round in rounds {
+    for (pick, has_failed) in round.answers {
+      waiting = model.waiting()
+      if waiting.is_empty() { break }
+      at = waiting[pick % waiting.size]
+      job.record(at, if has_failed { :fail } else { :pass })
+      expect model.record(at, if has_failed { "fail" } else { "pass" })
+    }
+
+    given = round.nets.map(net => names[net])
+    if not round.now and not model.waiting().is_empty() {
+      expect repairs.record(edit job, given) fails :tests_waiting
+    } else if model.repair(given, max_group) {
+      repairs.record(edit job, given, round.now)
+    } else {
+      expect repairs.record(edit job, given, round.now) fails :nothing_to_repair
+    }
+
+    expect csv.rows(sheets.waiting_tests(job), ',') == model.sheet()
+    expect full(job) == model.report()
+  }
+
+  run_tests(edit job)
+  for at in model.waiting() { expect model.record(at, "pass") }
+  expect full(job) == model.report()
+}
+
+test "a short that waits through a repair of its net is closed, and its retest finds it again" {
+  var job = star_job(1)
+  job.repair(Set.of([2]))
+  run_tests(edit job, [2])
+  expect full(job) == """
+    repair 1: B (1 test)
+    was short: GND to B (test 2)
+    short: B to GND (test 6)
+    SN1: faulty, 6 of 6 tests done, 1 short found, 1 repair
+
+    """
+}
+
+test "a short in a waiting group is found by its halves, and by the repair's test too" {
+  var job = star_job(2)
+  job.repair(Set.of([2]))
+  run_tests(edit job, [2])
+  expect full(job) == """
+    repair 1: B (1 test)
+    short: B to GND (test 4)
+    short: GND to B (test 6)
+    SN1: faulty, 6 of 6 tests done, 2 shorts found, 1 repair
+
+    """
 }
 
 // Each of `count` nets is near GND alone, and gets a test of its own.

@@ -4,6 +4,7 @@ import csv
 import io
 import os
 import random
+import shutil
 import subprocess
 from collections import Counter
 from fractions import Fraction
@@ -25,16 +26,21 @@ def pairs_of(row):
     return [frozenset((row["net"], other)) for other in row["group"].split()]
 
 
+def run_sheet(job, rows, max_group, shorted):
+    """Runs just the tests in `rows`, and records their results."""
+    with open("results", "w", newline="") as file:
+        sheet = csv.DictWriter(file, rows[0].keys())
+        sheet.writeheader()
+        for row in rows:
+            assert 1 <= len(pairs_of(row)) <= max_group, (job, row)
+            sheet.writerow({**row, "result": "pass" if shorted.isdisjoint(pairs_of(row)) else "fail"})
+    run("record", job, "results")
+
+
 def run_tests(job, rows, max_group, shorted):
     """Runs the waiting tests in `rows`, and then their halves."""
     while rows:
-        with open("results", "w", newline="") as file:
-            sheet = csv.DictWriter(file, rows[0].keys())
-            sheet.writeheader()
-            for row in rows:
-                assert 1 <= len(pairs_of(row)) <= max_group, (job, row)
-                sheet.writerow({**row, "result": "pass" if shorted.isdisjoint(pairs_of(row)) else "fail"})
-        run("record", job, "results")
+        run_sheet(job, rows, max_group, shorted)
         rows = waiting_tests(job)
 
 
@@ -52,6 +58,9 @@ def check_board(job, shapes, clearance, max_group, neighbours, shorted):
     rows = waiting_tests(job)
     planned = [pair for row in rows for pair in pairs_of(row)]
     assert len(planned) == len(neighbours) and set(planned) == neighbours, (job, set(planned) ^ neighbours)
+    if shorted:
+        shutil.copy(job, "early")
+        check_early_repair("early", rows, max_group, neighbours, shorted)
 
     run_tests(job, rows, max_group, shorted)
     lines = run("report", job, exit_code=1 if shorted else 0).splitlines()[:-1]
@@ -75,6 +84,24 @@ def check_repair(job, max_group, neighbours, shorted):
     run_tests(job, rows, max_group, set())
     lines = run("report", job, exit_code=4).splitlines()[1:-1]
     assert len(lines) == len(shorted) and all(line.startswith("was short: ") for line in lines), (job, lines)
+
+
+def check_early_repair(job, rows, max_group, neighbours, shorted):
+    """The tester runs the first sheet, `rows`. Before its results are recorded, a repair mends every
+    short and makes a new one. Checks that the sheet is still good, and that the new short is found."""
+    nets = frozenset().union(*shorted)
+    expected = {pair for pair in neighbours if pair & nets}
+    run("repair", job, "--now", *sorted(nets))
+    waiting = waiting_tests(job)
+    assert waiting[:len(rows)] == rows, job
+    planned = [pair for row in waiting[len(rows):] for pair in pairs_of(row)]
+    assert len(planned) == len(expected) and set(planned) == expected, (job, set(planned) ^ expected)
+
+    made = {min(expected - shorted or shorted, key=sorted)}
+    run_sheet(job, rows, max_group, shorted)
+    run_tests(job, waiting_tests(job), max_group, made)
+    lines = [line.split() for line in run("report", job, exit_code=1).splitlines()]
+    assert {frozenset((line[1], line[3])) for line in lines if line[0] == "short:"} == made, (job, lines)
 
 
 def check_crashing_index(job, clearance, max_group, neighbours, crash_after):
