@@ -38,6 +38,7 @@ pub fn record(edit job: Job, names: [Text], now: Bool = false) {
 // Whether `job` is `was` with one more repair, of just the nets that `names` stands for.
 pub spec fn has_one_more_repair(was: Job, job: Job, names: [Text]) -> Bool {
   job.keeps(was)
+    and was.entries.is_prefix_of(job.entries)
     and job.repairs.size == was.repairs.size + 1
     and job.repairs.last() is some(made)
     and if names.is_empty() {
@@ -45,6 +46,19 @@ pub spec fn has_one_more_repair(was: Job, job: Job, names: [Text]) -> Bool {
     } else {
       are_named(was, made.nets, names)
     }
+}
+
+// When no test is waiting, a repair gives the same job or the same refusal with or without `now`.
+pub proof fn now_only_matters_while_waiting(job: Job, names: [Text]) {
+  require every entry in job.entries { entry.status is not :waiting }
+  claim attempted(job, names, true) == attempted(job, names, false)
+}
+
+// What `record` would leave, and its refusal if there is one.
+fn attempted(job: Job, names: [Text], now: Bool) -> (Job, Refused?) {
+  var changed = copy job
+  record(edit changed, names, now) catch e { return (changed, e) }
+  (changed, none)
 }
 
 spec fn has_open_finding(job: Job) -> Bool {

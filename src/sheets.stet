@@ -2,6 +2,7 @@
 import csv
 import ./groups { Net }
 import ./jobs { Job, Outcome }
+import ./repairs
 
 // A row repeats the whole test, so that a result for another board or a different test is noticed.
 pub data Row { board: Text, test: Int, net: Text, group: Text, result: Outcome? }
@@ -177,4 +178,11 @@ fn record_row(edit job: Job, row: Row) {
   if row.result is some(outcome) {
     job.record(at, outcome) catch _ { fail Problem.contradiction }
   }
+}
+
+// A sheet that's at the tester is still good after a repair. `record_row` accepts just such rows.
+pub proof fn waiting_row_outlasts_repair(row: Row, was: Job, job: Job, names: [Text]) {
+  require repairs.has_one_more_repair(was, job, names)
+  require names_its_test(row, was) and was.entries[row.test - 1].status is :waiting
+  claim names_its_test(row, job) and not contradicts(row, job)
 }
