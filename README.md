@@ -34,7 +34,7 @@ The report is:
 **Give each new job a serial of its own,** even if it's for a board that has had one before. Only the serial tells one job's results from another's. If two jobs share one, an old results file can pass tests that were never run, and a shorted board can be called clean.
 
 ## After a repair
-Record a repair in the board's own job, once no test is waiting, by naming the nets that were worked on. Names that begin with a dash go after `--`. With no names, `repair` takes every net in an open finding.
+Record a repair in the board's own job, by naming the nets that were worked on. Names that begin with a dash go after `--`. With no names, `repair` takes every net in an open finding.
 
     tmp/main repair tmp/SN1.job D2
     tmp/main tests tmp/SN1.job | sed 's/,$/,pass/' > tmp/results.csv
@@ -48,6 +48,12 @@ A repair can make new shorts, so every planned pair with a named net gets one ne
     SN1: repaired, 6 of 6 tests done, 0 shorts found, 1 repair
 
 A finding is a short or an unexplained failure. It's open until repairs made after its test was planned have, between them, named its driven net or every net of its group. A board is faulty while a finding is open, and one that has had a repair is never called clean.
+
+`repair` refuses while a test is waiting. To mend a board before its tests are finished, add `--now`, anywhere before `--`:
+
+    tmp/main repair tmp/SN1.job --now D2
+
+The waiting tests stay as they are, so a sheet that's already at the tester is still good, and the repair's tests take the next numbers. **A pair with a named net gets a new test even if it's in a waiting one,** since that may have been run before the repair. So one short can fail both tests, and be listed and counted twice. With no names, a failed group isn't taken while either of its halves is waiting.
 
 Jobs from before `repair` existed can be repaired. But those older builds refuse, as damaged, any job that this one has saved.
 
@@ -80,9 +86,10 @@ Tests and results:
 - Recording a result loses no test, and changes no other result.
 
 Repairs:
-- A repair is refused exactly when a test is waiting, a name isn't one of the job's nets, or there's no name and no open finding, in that order. Otherwise it's of just the named nets, or with no names, just those in the open findings. This proof ends at the changed job, before it's saved.
+- A repair is refused exactly when a test is waiting and there's no `--now`, a name isn't one of the job's nets, or there's no name and no open finding, in that order. Otherwise it's of just the named nets, or with no names, just those in the open findings. This proof ends at the changed job, before it's saved.
 - Every planned pair with one of those nets gets a new test, which one of them drives, and no other pair does.
-- A repair loses or changes no test, no result and no earlier repair.
+- A repair loses or changes no test, no result and no earlier repair. A waiting test keeps its number, net and group and goes on waiting, and a row that would have been accepted for it still is.
+- When no test is waiting, a repair gives the same job, or the same refusal, with or without `--now`.
 - A board is called repaired only if every planned pair has passed a test planned since either of its nets was last repaired. This covers any job that the commands can make, and not a file that was forged along with its checksum.
 
 The report:
@@ -105,7 +112,7 @@ The job file:
 - That standard input, and a name that isn't UTF-8, are refused as geometry, and that the index checks the kind of file again at each load.
 - Recovery from the index's crashes, in a search, in a rebuild and in the first load. To cause them, set `NINDEX_CRASH_AFTER=N`, and each index crashes once it has found more than N neighbours. test/load_crashes.py kills the index as it opens the geometry, and needs Linux's file leases.
 - That each pair is in just one of the first tests, and that `plan` reads the net list and the geometry from the files that were named.
-- That a repair retests each pair just once, the order and filling of its groups, and the line that `repair` prints. Repairs and their reports are compared with a plain model.
+- That a repair retests each pair just once, the order and filling of its groups, and the line that `repair` prints. Repairs, with and without `--now`, and their reports are compared with a plain model.
 - That every net in the net list is read, and that the CSV library turns a results file into the right rows.
 - Reading the command line, and the wording and exit code of a refusal.
 - That `record` and `repair` save the job that they changed, or nothing if they refuse.
