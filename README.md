@@ -72,9 +72,11 @@ The file has to finish with a line that holds just `end`, and without one it's r
 A track has round ends, and a rectangle is given by two opposite corners. LAYER is a number from 1, or `all` for a via or a through-hole pad. Lengths, including the clearance, are whole micrometres, up to 100 m. Two nets are neighbours if they have copper on the same layer whose edges are at most the clearance apart.
 
 ## What's proved
+These rules are about the neighbours that the index reports, and the rows that are read from a results file. Finding every neighbour, reading the rows, and saving a job after `record` or `repair` are only tested.
+
 Planning:
 - The index is asked about every net, at the clearance that was given. The list that's used for a net is one that the index returned for it, whole, and a net goes without only after three failed tries.
-- Each pair in those lists is covered by a test in the job that's saved, and so is each pair of nets that both got no list. This proof starts where a list comes back from C.
+- Each pair in those lists is covered by a test in the job that's saved, and so is each pair of nets that both got no list.
 - `plan` looks at the geometry file before the index does, and goes no further if it finds anything but a regular file.
 - The net names that are accepted are single words, and all differ.
 
@@ -82,19 +84,19 @@ Tests and results:
 - In any job, no group is empty, contains the net that it's tested against, or exceeds the fixture's limit.
 - A failing group of two or more nets always has two retests. Their groups are nonempty, together are exactly the group, and differ in size by at most one.
 - `tests` prints the header and one row for each waiting test, with its board, number, net and whole group, and nothing else.
-- A row is accepted exactly when it repeats a test's board, number, net and group, and doesn't contradict that test's result. Its `pass` or `fail` is recorded against that test. No row is passed over, and no test gets a result that no row gave it. This proof starts from the rows that the CSV library reads, and ends at the changed job, before it's saved.
+- A row is accepted exactly when it repeats a test's board, number, net and group, and doesn't contradict that test's result. If `record` succeeds, every row's `pass` or `fail` is recorded against its test, and no test gets a result that no row gave it.
 - Recording a result loses no test, and changes no other result.
 
 Repairs:
-- A repair is refused exactly when a test is waiting and there's no `--now`, a name isn't one of the job's nets, or there's no name and no open finding, in that order. Otherwise it's of just the named nets, or with no names, just those in the open findings. This proof ends at the changed job, before it's saved.
+- A repair is refused exactly when a test is waiting and there's no `--now`, a name isn't one of the job's nets, or there's no name and no open finding, in that order. Otherwise it's of just the named nets, or with no names, just those in the open findings.
 - Every planned pair with one of those nets gets a new test, which one of them drives, and no other pair does.
 - A repair loses or changes no test, no result and no earlier repair. A waiting test keeps its number, net and group and goes on waiting, and a row that would have been accepted for it still is.
 - When no test is waiting, a repair gives the same job, or the same refusal, with or without `--now`.
-- A board is called repaired only if every planned pair has passed a test planned since either of its nets was last repaired. This covers any job that the commands can make, and not a file that was forged along with its checksum.
+- A board is called repaired only if every planned pair has passed a test planned since either of its nets was last repaired, unless its job file was forged. It may also have failed a test since then: if a test waits through a repair of its driven net or its whole group, its failure counts as mended, even if it was run afterwards.
 
 The report:
-- `report` prints one line for each failed test of a single pair, with those two nets' names, and calls no other pair shorted. Its lines for unexplained failures and repairs, and its summary, are exact too. Each finding is listed under the repair that closed it, or else as open.
-- If the tester never passes a test that covers a planned pair, a finished job lists that pair.
+- `report` prints one line for each failed test of a single pair, with those two nets' names, and calls no other pair shorted. Its lines for unexplained failures and repairs, and its summary, match the job too. Each finding is listed under the repair that closed it, or else as open.
+- If a planned pair fails every test that it's in, the finished job's report names that pair.
 - If `report` prints its report, it exits with 0 exactly when every test has passed and there's been no repair, with 3 exactly when a test is waiting, with 4 exactly when there's been a repair and no test is waiting or finding open, and otherwise with 1.
 
 The job file:
@@ -103,11 +105,11 @@ The job file:
 
 ## What's checked as it runs
 - Each list from the C index holds valid net ids, and never the net itself.
-- Before each search, the index still holds the same geometry, going by a checksum.
+- An index that's rebuilt after a crash has read the same geometry as the first, going by a checksum. A file that's overwritten during the first load can go unnoticed and lose pairs, so don't write to it while `plan` runs.
 - A job file, when it's read, keeps the rules above about groups and their halves, and its repairs refer only to its own nets and tests.
 
 ## What's only tested
-- The C index and its glue. They're compared with a plain model on random boards, and tried on a dense board and on two neighbours that each have 70,000 others. The proofs cover the pairs that the index reports, and not that it finds them all. A net that got no list relies on its neighbours' lists naming it.
+- The C index and its glue. They're compared with a plain model on random boards, and tried on a dense board and on two neighbours that each have 70,000 others. A net that got no list relies on its neighbours' lists naming it.
 - That a geometry file that has lost its end is refused. Two boards are cut at every byte.
 - That standard input, and a name that isn't UTF-8, are refused as geometry, and that the index checks the kind of file again at each load.
 - Recovery from the index's crashes, in a search, in a rebuild and in the first load. To cause them, set `NINDEX_CRASH_AFTER=N`, and each index crashes once it has found more than N neighbours. test/load_crashes.py kills the index as it opens the geometry, and needs Linux's file leases.
