@@ -341,3 +341,32 @@ test "a repair with --now and another command at once act as if they took turns"
     check_concurrent("repair job --now D2", second, reads: ["tests job", "report job"])
   })
 }
+
+// Runs `scene` once the board has been planned in groups of two.
+fn with_groups_of_two(scene: fn()) {
+  with_tool(() => {
+    expect run_command(plan_command(max_group: 2)).exit_code == 0
+    write_file(
+      "passes",
+      "{header}SN1,1,GND,+5V CLK,pass\nSN1,2,GND,D0 D1,pass\nSN1,3,GND,D2,pass\nSN1,4,D1,D0 D2,pass\n",
+    )
+    scene()
+  })
+}
+
+test "a short that's recorded after a repair is open" with scenarios {
+  with_groups_of_two(() => {
+    expect run_command("repair job --now D2").exit_code == 0
+    write_file(
+      "a",
+      "{header}SN1,1,GND,+5V CLK,pass\nSN1,2,GND,D0 D1,pass\nSN1,4,D1,D0 D2,pass\nSN1,5,D2,GND D1,pass\n",
+    )
+    write_file("b", "{header}SN1,3,GND,D2,fail\n")
+    expect run_command("record job a b").exit_code == 0
+    expect run_command("report job") == CommandResult {
+      exit_code: 1,
+      stdout: "repair 1: D2 (1 test)\nshort: GND to D2 (test 3)\n"
+        + "SN1: faulty, 5 of 5 tests done, 1 short found, 1 repair\n",
+    }
+  })
+}
