@@ -177,6 +177,20 @@ pub proof fn short_is_found(job: Job, at: Size, a: Net, b: Net) {
   }
 }
 
+// Once a new failure is recorded, the board is neither clean nor repaired until a later repair.
+// `job` is whatever `was` becomes without one, since each of a job's methods keeps what it had.
+pub proof fn new_failure_stands(was: Job, job: Job, at: Size) {
+  require job.keeps(was) and job.repairs.size == was.repairs.size
+  require was.outcome_at(at) != :fail and job.outcome_at(at) == :fail
+  claim verdict(job) is :unfinished | :faulty
+  decreases job.entries.size - at
+
+  if job.entries[at].status is :failed_group(first) {
+    if job.outcome_at(first) == :fail { new_failure_stands(was, job, first) }
+    if job.outcome_at(first + 1) == :fail { new_failure_stands(was, job, first + 1) }
+  }
+}
+
 spec fn has_passed_every_pair(job: Job) -> Bool {
   every entry in job.entries {
     every member in entry.test.group { has_passed_since_repair(job, entry.test.net, member) }

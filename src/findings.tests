@@ -1,4 +1,5 @@
 import ./helpers { run_tests, star_job }
+import ./jobs { Outcome }
 
 test "a board is clean only once every test has passed" {
   var job = star_job(3)
@@ -92,4 +93,33 @@ test "an unexplained failure is closed by its driven net, or by the last net of 
   job.repair(Set.of([each(0, 2)]))
   run_tests(edit job)
   expect closing_repair(job, 2) == 4 and verdict(job) == :repaired
+}
+
+type StarNet = Int where 0 <= it < 6
+type Limit = Int where 1 <= it <= 5
+type Step = result(pick: u8, Outcome) | repair(StarNet)
+
+test "a new failure keeps a board faulty until a later repair, however its other tests go" (
+  steps: List<Step>,
+  max_group: Limit,
+) {
+  var job = star_job(max_group), needs_repair = false
+  for step in steps {
+    match step {
+      :result(pick, outcome) => {
+        at = Int(pick) % job.entries.size
+        if job.entries[at].status is not :waiting { continue }
+        needs_repair = needs_repair or outcome is :fail
+        job.record(at, outcome)
+      }
+      :repair(net) => {
+        job.repair(Set.of([Net(net)]))
+        needs_repair = false
+      }
+    }
+
+    var finished = copy job
+    run_tests(edit finished)
+    if needs_repair { expect verdict(finished) == :faulty }
+  }
 }
