@@ -1,7 +1,7 @@
 # Notes
 
 ## Open questions
-- **Should `repair --now` skip a pair that's already in a waiting test?** The ticket asks for that, to save fixture time, but it would break rule 10, so such a pair gets a new test like any other. A waiting test may have been run before the board came off the fixture, with its result recorded later. Its pass would then vouch for a pair that the repair may have shorted, and the board would go out as `repaired`. To save that time safely, the job would have to know which tests were run after the repair, and rule 10 would have to change.
+None.
 
 ## Rules that must always hold
 1. No pair of neighbours that the index reports is left out of the tests.
@@ -17,6 +17,7 @@
 11. A repair never loses or changes a test or a result.
 12. A waiting test keeps its number, net and group through a repair, and its result is still accepted afterwards.
 13. When no test is waiting, a repair is the same with or without `--now`.
+14. Once a new failure is recorded, the board is neither clean nor repaired until a later repair.
 
 ## Other rules
 - Each pair of neighbours is in one first test. The net with more neighbours drives, or the earlier one in the net list if they tie.
@@ -44,9 +45,9 @@
 - A repair may name any of the job's nets, in any order, and a repeat counts once. With no names, it takes the driven net and the whole group of every open finding.
 - A repair gives each planned pair with a named net exactly one new test, even if the pair is in a waiting test, and no other pair any. One that needs no tests still counts, and there's no limit on repairs.
 - In a repair's tests the named nets drive, in net-list order. Each takes its partners in net-list order, except named nets before it, in full groups and then one of the rest.
-- A finding is a short or an unexplained failure. It's open until repairs made after its test was planned have, between them, named its driven net or every net of its group. A short that survives a repair is a new finding.
+- A finding is a short or an unexplained failure. It's open until repairs made after its failure was recorded have, between them, named its driven net or every net of its group. An unexplained failure dates from its group's result, and not its halves'. A short that survives a repair is a new finding.
 - A failed group isn't a finding while either of its halves is waiting.
-- A test that waits through a repair was planned before it, so that repair can close its finding, even one that's recorded later. Halves are planned when their group's failure is recorded.
+- A failure that was recorded by a build that didn't date failures is closed by repairs made after its test was planned.
 - A pair that's in both a waiting test and a repair's test can fail in both. Each failed test of the single pair is a short of its own, in the report and in the summary's count.
 - The verdict is `unfinished` while a test is waiting, and else `faulty` while a finding is open. Otherwise it's `repaired` if the board has had a repair.
 - The report begins with each repair, its nets in net-list order and the count of its tests without later halves. Under it are the shorts and then the unexplained failures that it closed, each in test order.

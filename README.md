@@ -47,7 +47,9 @@ A repair can make new shorts, so every planned pair with a named net gets one ne
     was short: D1 to D2 (test 5)
     SN1: repaired, 6 of 6 tests done, 0 shorts found, 1 repair
 
-A finding is a short or an unexplained failure. It's open until repairs made after its test was planned have, between them, named its driven net or every net of its group. A board is faulty while a finding is open, and one that has had a repair is never called clean.
+A finding is a short or an unexplained failure. It's open until repairs made after its failure was recorded have, between them, named its driven net or every net of its group. A board is faulty while a finding is open, and one that has had a repair is never called clean.
+
+**Record all the results in hand before a repair.** The job can't know when a test was run, so a failure that's recorded afterwards stays open until another repair, even if that short has been mended.
 
 `repair` refuses while a test is waiting. To mend a board before its tests are finished, add `--now`, anywhere before `--`:
 
@@ -55,7 +57,7 @@ A finding is a short or an unexplained failure. It's open until repairs made aft
 
 The waiting tests stay as they are, so a sheet that's already at the tester is still good, and the repair's tests take the next numbers. **A pair with a named net gets a new test even if it's in a waiting one,** since that may have been run before the repair. So one short can fail both tests, and be listed and counted twice. With no names, a failed group isn't taken while either of its halves is waiting.
 
-Jobs from before `repair` existed can be repaired. But those older builds refuse, as damaged, any job that this one has saved.
+Jobs that older builds saved with a checksum can still be used. A failure that one of those builds recorded is closed by repairs made after its test was planned. But older builds refuse, as damaged, any job that this one has saved.
 
 ## The board's files
 The net list has one name on each line. A name has no spaces.
@@ -92,7 +94,8 @@ Repairs:
 - Every planned pair with one of those nets gets a new test, which one of them drives, and no other pair does.
 - A repair loses or changes no test, no result and no earlier repair. A waiting test keeps its number, net and group and goes on waiting, and a row that would have been accepted for it still is.
 - When no test is waiting, a repair gives the same job, or the same refusal, with or without `--now`.
-- A board is called repaired only if every planned pair has passed a test planned since either of its nets was last repaired, unless its job file was forged. It may also have failed a test since then: if a test waits through a repair of its driven net or its whole group, its failure counts as mended, even if it was run afterwards.
+- A board is called repaired only if every planned pair has passed a test planned since either of its nets was last repaired, unless its job file was forged.
+- Once a new failure is recorded, the board is neither clean nor repaired until a later repair. Only repairs made after that count toward closing it.
 
 The report:
 - `report` prints one line for each failed test of a single pair, with those two nets' names, and calls no other pair shorted. Its lines for unexplained failures and repairs, and its summary, match the job too. Each finding is listed under the repair that closed it, or else as open.

@@ -118,16 +118,21 @@ pub fn closing_repair(job: Job, at: Size) -> Size? {
   if closer < job.repairs.size { closer } else { none }
 }
 
-// The position of the first repair that named `net` after the test at `at` was planned. If there's
-// none, it's the position that the next repair will get.
+// The position of the first repair that named `net` after the failure of the test at `at`. If
+// there's none, it's the position that the next repair will get.
 fn next_repair(job: Job, net: Net, at: Size) -> Size {
+  require at < job.entries.size
   claim result <= job.repairs.size
   claim every count in 0..=job.repairs.size {
     is_named_since(job, net, at, count) == (result < count)
   }
 
-  job.repairs.find_where(repair => at < repair.first_test and repair.nets.has(net))
-    else job.repairs.size
+  for position in job.entries[at].repairs_before_failure..job.repairs.size {
+    repair = job.repairs[position]
+    if at < repair.first_test and repair.nets.has(net) { return position }
+  }
+
+  job.repairs.size
 }
 
 // Whether the first `count` repairs have closed the finding of the test at `at`.
@@ -137,10 +142,15 @@ pub spec fn is_closed(job: Job, at: Int, count: Int) -> Bool {
     or every member in entry.test.group { is_named_since(job, member, at, count) }
 }
 
-// Whether one of the first `count` repairs named `net` after the test at `at` was planned.
+// Whether one of the first `count` repairs named `net` after the failure of the test at `at` was
+// recorded. Of a failure in an older job, all that's known is that it came after its test's
+// planning.
 spec fn is_named_since(job: Job, net: Net, at: Int, count: Int) -> Bool {
+  entry = job.entries.get(at) else return false
   any position, repair in job.repairs {
-    position < count and at < repair.first_test and repair.nets.has(net)
+    entry.repairs_before_failure <= position < count
+      and at < repair.first_test
+      and repair.nets.has(net)
   }
 }
 

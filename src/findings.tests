@@ -95,6 +95,17 @@ test "an unexplained failure is closed by its driven net, or by the last net of 
   expect closing_repair(job, 2) == 4 and verdict(job) == :repaired
 }
 
+test "an unexplained failure dates from when its group's failure was recorded" {
+  var job = star_job(5)
+  job.repair(Set.of([0]))
+  job.record(0, :fail)
+  is_repaired_again = each(false, true)
+  if is_repaired_again { job.repair(Set.of([0])) }
+  run_tests(edit job)
+  expect unexplained(job) == [0]
+  expect closing_repair(job, 0) == if is_repaired_again { 1 } else { none }
+}
+
 type StarNet = Int where 0 <= it < 6
 type Limit = Int where 1 <= it <= 5
 type Step = result(pick: u8, Outcome) | repair(StarNet)

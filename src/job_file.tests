@@ -6,6 +6,9 @@ const unchecked: [u8] = embed "../testdata/unchecked.job"
 // The same job with a checksum, from before repairs, which later builds have to go on reading.
 const checked: [u8] = embed "../testdata/checked.job"
 
+// The same job from before `--now`, and before failures were dated.
+const repairable: [u8] = embed "../testdata/repairable.job"
+
 // The same job in today's format.
 const planned: [u8] = embed "../testdata/planned.job"
 
@@ -53,7 +56,7 @@ test "an earlier build's job can be repaired, and the repair is saved" {
 }
 
 test "a job from before `--now` can be repaired while its tests are waiting" {
-  var job = decode(each(checked, planned)) else panic("the job was refused")
+  var job = decode(each(checked, repairable, planned)) else panic("the job was refused")
   job.repair(Set.of([5]))
   expect job.entries.map(entry => entry.test.group) == [[1, 2, 3, 4], [5], [3, 5], [0, 4]]
   expect decode(encode(job)) == job

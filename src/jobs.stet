@@ -13,7 +13,13 @@ pub type Status =
   | failed_pair
   | failed_group(first_half: Size)  // The position of one retest. The other comes right after it.
 
-pub data Entry { test: Test, status: Status = :waiting }
+pub data Entry {
+  test: Test,
+  status: Status = :waiting,
+  // If it failed, how many repairs the job had when that was recorded. Those can't have mended it.
+  // It's 0 for a failure that was saved before this was kept.
+  repairs_before_failure: Size = 0,
+}
 
 // Work on some nets. The tests at positions before `first_test` were planned before it, and it
 // planned `test_count` from there on.
@@ -68,7 +74,8 @@ pub spec fn Job.outcome_at(self, at: Int) -> Outcome? {
   if 0 <= at < @entries.size { @entries[at].status.outcome() } else { none }
 }
 
-// Whether this job is for the same board as `was`, and has all of its tests, results and repairs.
+// Whether this job is for the same board as `was`, and has all of its tests, results and repairs,
+// and any failure that's new comes after those.
 pub spec fn Job.keeps(self, was: Job) -> Bool {
   @board == was.board
     and @net_names == was.net_names
@@ -76,8 +83,13 @@ pub spec fn Job.keeps(self, was: Job) -> Bool {
     and was.repairs.is_prefix_of(@repairs)
     and @entries.size >= was.entries.size
     and every at, entry in was.entries {
-      @entries[at].test == entry.test
-        and (entry.status is :waiting or @entries[at].status == entry.status)
+      @entries[at].test == entry.test and (entry.status is :waiting or @entries[at] == entry)
+    }
+    and every at, entry in @entries {
+      if entry.status.outcome() == :fail and was.outcome_at(at) != :fail {
+        entry.repairs_before_failure >= was.repairs.size
+          and if entry.status is :failed_group(first) { first >= was.entries.size }
+      }
     }
 }
 
@@ -127,6 +139,9 @@ pub fn Job.record(edit self, at: Size, outcome: Outcome) {
   claim fails == ((old @entries)[at].status.outcome() is some(known) and known != outcome)
   claim if (old @entries)[at].status is not :waiting { self == old self }
   claim if succeeds { @entries[at].status.outcome() == outcome }
+  claim if outcome is :fail and (old @entries)[at].status is :waiting {
+    @entries[at].repairs_before_failure == @repairs.size
+  }
 
   // No test is lost or changed, and no other test gets a result.
   claim @keeps(old self) and identical(@repairs, old @repairs)
@@ -140,13 +155,16 @@ pub fn Job.record(edit self, at: Size, outcome: Outcome) {
     if known != outcome { fail Contradiction {} }
   } else if outcome is :pass {
     @entries[at].status = :passed
-  } else if @entries[at].test.group.size == 1 {
-    @entries[at].status = :failed_pair
   } else {
-    (first, second) = @entries[at].test.halves()
-    @entries[at].status = :failed_group(@entries.size)
-    @entries.push(Entry { test: first })
-    @entries.push(Entry { test: second })
+    @entries[at].repairs_before_failure = @repairs.size
+    if @entries[at].test.group.size == 1 {
+      @entries[at].status = :failed_pair
+    } else {
+      (first, second) = @entries[at].test.halves()
+      @entries[at].status = :failed_group(@entries.size)
+      @entries.push(Entry { test: first })
+      @entries.push(Entry { test: second })
+    }
   }
 }
 

@@ -5,6 +5,7 @@ import server/scenarios {
 
 const nets: [u8] = embed "../testdata/board.nets"
 const unchecked_job: [u8] = embed "../testdata/unchecked.job"
+const undated_job: [u8] = embed "../testdata/undated.job"
 const header = "board,test,net,group,result\n"
 
 // The C library can't see the simulated disk, and reads the geometry from the real testdata/.
@@ -367,6 +368,28 @@ test "a short that's recorded after a repair is open" with scenarios {
       exit_code: 1,
       stdout: "repair 1: D2 (1 test)\nshort: GND to D2 (test 3)\n"
         + "SN1: faulty, 5 of 5 tests done, 1 short found, 1 repair\n",
+    }
+  })
+}
+
+test "an earlier build's failures close as they did, and its waiting tests' don't" with scenarios {
+  with_tool(() => {
+    // Tests 1 and 3 failed after `repair --now GND`, and test 2 is still waiting.
+    write_file("job", undated_job)
+    history = "repair 1: GND (3 tests)\nwas short: GND to D2 (test 3)\n"
+      + "was unexplained: GND to +5V CLK (test 1 failed, but both halves passed)\n"
+    expect run_command("report job").stdout
+      == "{history}SN1: unfinished, 8 of 9 tests done, 0 shorts found, 1 repair\n"
+
+    write_file(
+      "a",
+      "{header}SN1,3,GND,D2,fail\nSN1,2,GND,D0 D1,fail\nSN1,10,GND,D0,pass\nSN1,11,GND,D1,pass\n",
+    )
+    expect run_command("record job a").exit_code == 0
+    expect run_command("report job") == CommandResult {
+      exit_code: 1,
+      stdout: "{history}unexplained: GND to D0 D1 (test 2 failed, but both halves passed)\n"
+        + "SN1: faulty, 11 of 11 tests done, 0 shorts found, 1 repair\n",
     }
   })
 }

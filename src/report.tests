@@ -21,7 +21,7 @@ data ModelTest {
   group: List<Text>,
   result: Text = "",
   halves: List<Int> = [],
-  named_since: List<Text> = [],  // The nets that were repaired after it was planned.
+  named_since: List<Text> = [],  // The nets that were repaired after its failure was recorded.
   closed_by: Int? = none,  // The repair that closes its finding, whenever it turns out to have one.
 }
 
@@ -94,6 +94,7 @@ fn Model.repair(edit self, given: [Text], max_group: Limit) -> Bool {
 
   earlier = copy @tests
   for edit planned in @tests {
+    if planned.result != "fail" { continue }
     planned.named_since.extend(nets)
     is_closed = planned.named_since.has(planned.net)
       or planned.group.all(member => planned.named_since.has(member))
@@ -253,15 +254,15 @@ test "repairs while tests are waiting agree with a plain model" (
   expect full(job) == model.report()
 }
 
-test "a short that waits through a repair of its net is closed, and its retest finds it again" {
+test "a short that waits through a repair of its net is open, and its retest finds it too" {
   var job = star_job(1)
   job.repair(Set.of([2]))
   run_tests(edit job, [2])
   expect full(job) == """
     repair 1: B (1 test)
-    was short: GND to B (test 2)
+    short: GND to B (test 2)
     short: B to GND (test 6)
-    SN1: faulty, 6 of 6 tests done, 1 short found, 1 repair
+    SN1: faulty, 6 of 6 tests done, 2 shorts found, 1 repair
 
     """
 }
