@@ -393,3 +393,15 @@ test "an earlier build's failures close as they did, and its waiting tests' don'
     }
   })
 }
+
+test "a board isn't clean once a rerun has found a short" with scenarios {
+  with_groups_of_two(() => {
+    write_file("rerun", "{header}SN1,3,GND,D2,fail\n")
+    expect run_command("record job passes").exit_code == 0
+    _ = run_command("record job rerun")
+    expect run_command("report job") == CommandResult {
+      exit_code: 1,
+      stdout: "short: GND to D2 (test 3)\nSN1: faulty, 4 of 4 tests done, 1 short found\n",
+    }
+  })
+}
