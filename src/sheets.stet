@@ -161,6 +161,16 @@ fn record_row(edit job: Job, row: Row) {
   claim succeeds == (names_its_test(row, old job) and not contradicts(row, old job))
   claim if succeeds { is_recorded(row, job) }
   claim job.keeps(old job)
+
+  // A failure that the tester reports is never lost, and no row turns one into a pass.
+  claim if names_its_test(row, old job) and row.result == :fail {
+    succeeds and job.outcome_at(row.test - 1) == :fail
+  }
+
+  claim every other in 0..job.entries.size {
+    if (old job).outcome_at(other) == :fail { job.outcome_at(other) == :fail }
+  }
+
   claim every other in 0..job.entries.size {
     job.outcome_at(other) == (old job).outcome_at(other)
       or (other == row.test - 1 and job.outcome_at(other) == row.result)

@@ -55,3 +55,24 @@ test "a file that isn't a sheet is refused, even if it has no rows" {
     problem: :no_header,
   }
 }
+
+type Place = Int where 0 <= it < 3
+
+test "a test has failed once any row says so, in whatever order or file" (
+  files: List<List<(Place, Outcome)>>,
+) {
+  var job = star_job(2)
+  for rows in files {
+    var sheet: Text = header
+    for (at, outcome) in rows {
+      sheet.add("SN1,{at + 1},GND,{group_names(job, job.entries[at].test.group)},{outcome}\n")
+    }
+
+    record_results(edit job, sheet)
+  }
+
+  for at in 0..3 {
+    given = files.flat_map(rows => rows.filter(row => row.0 == at).map(row => row.1))
+    expect job.entries[at].status.outcome() == if given.has(:fail) { :fail } else { given.first() }
+  }
+}
