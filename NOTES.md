@@ -18,6 +18,7 @@ None.
 12. A waiting test keeps its number, net and group through a repair, and its result is still accepted afterwards.
 13. When no test is waiting, a repair is the same with or without `--now`.
 14. Once a new failure is recorded, the board is neither clean nor repaired until a later repair.
+15. No row that's accepted turns a failure into a pass.
 
 ## Other rules
 - Each pair of neighbours is in one first test. The net with more neighbours drives, or the earlier one in the net list if they tie.
@@ -26,7 +27,7 @@ None.
 - A failing group whose halves both pass is reported as unexplained. No pair is called shorted, and the board is faulty until a repair closes that finding.
 - A job is for one physical board, and `plan` never overwrites one.
 - A result has to repeat its test's board, number, net and group exactly. If any row is refused, nothing from that `record` command is kept.
-- A result that contradicts a recorded one is refused, even after a repair, whose retests have numbers of their own.
+- Rows with an opposite result are named on standard error once the job is saved, so a `record` that's refused names none.
 - Sheets have five columns, and only the serial tells one job's results from another's.
 - A row with an empty result is skipped, and so is a result that's already recorded. Extra columns are ignored.
 - Net names are case-sensitive. An empty net list is refused, and so are a repeated name, a net with no copper, and copper for a net that isn't listed.

@@ -31,6 +31,10 @@ The report is:
 
 `report` exits with 0 for a clean board, 1 for a faulty one, 3 while tests are waiting, and 4 for a repaired one. Any command exits with 2 if it refuses its input.
 
+A test has failed once any row says so. A `fail` replaces a pass, and counts as recorded then, and a `pass` for a failed test is skipped. `record` goes on in either case, and gives the row's file and line on standard error.
+
+**A repeated `fail` changes nothing, even after a repair,** since it may be an old file given again. So rerunning a test that has already failed can't reopen its finding. Report a short that's still there against the repair's new tests.
+
 **Give each new job a serial of its own,** even if it's for a board that has had one before. Only the serial tells one job's results from another's. If two jobs share one, an old results file can pass tests that were never run, and a shorted board can be called clean.
 
 ## After a repair
@@ -86,8 +90,8 @@ Tests and results:
 - In any job, no group is empty, contains the net that it's tested against, or exceeds the fixture's limit.
 - A failing group of two or more nets always has two retests. Their groups are nonempty, together are exactly the group, and differ in size by at most one.
 - `tests` prints the header and one row for each waiting test, with its board, number, net and whole group, and nothing else.
-- A row is accepted exactly when it repeats a test's board, number, net and group, and doesn't contradict that test's result. If `record` succeeds, every row's `pass` or `fail` is recorded against its test, and no test gets a result that no row gave it.
-- Recording a result loses no test, and changes no other result.
+- A row is accepted exactly when it repeats a test's board, number, net and group. If `record` succeeds, every test with a `fail` row has failed, every other with a `pass` row has a result, and no test gets a result that no row gave it.
+- Recording a result loses no test, and changes no other result. No row turns a failure into a pass, or changes when it was recorded.
 
 Repairs:
 - A repair is refused exactly when a test is waiting and there's no `--now`, a name isn't one of the job's nets, or there's no name and no open finding, in that order. Otherwise it's of just the named nets, or with no names, just those in the open findings.
@@ -119,7 +123,7 @@ The job file:
 - That each pair is in just one of the first tests, and that `plan` reads the net list and the geometry from the files that were named.
 - That a repair retests each pair just once, the order and filling of its groups, and the line that `repair` prints. Repairs, with and without `--now`, and their reports are compared with a plain model.
 - That every net in the net list is read, and that the CSV library turns a results file into the right rows.
-- Reading the command line, and the wording and exit code of a refusal.
+- Reading the command line, the wording and exit code of a refusal, and the warnings about opposite results.
 - That `record` and `repair` save the job that they changed, or nothing if they refuse.
 - That a job survives a kill, a power loss or a failing disk, and two commands at once.
 

@@ -119,8 +119,7 @@ test "a new failure keeps a board faulty until a later repair, however its other
     match step {
       :result(pick, outcome) => {
         at = Int(pick) % job.entries.size
-        if job.entries[at].status is not :waiting { continue }
-        needs_repair = needs_repair or outcome is :fail
+        if outcome is :fail and job.entries[at].status.outcome() != :fail { needs_repair = true }
         job.record(at, outcome)
       }
       :repair(net) => {

@@ -30,21 +30,22 @@ pub fn load(path: Path) -> Job {
 }
 
 // Saves all of the change, or none of it if it fails. Other runs wait their turn meanwhile.
-pub fn change<E>(path: Path, apply: readonly fn(edit Job) fails E) -> Job {
-  var changed: Job? = none
+// Returns the job that was saved, and what `apply` returned.
+pub fn change<T: Owned, E>(path: Path, apply: readonly fn(edit Job) -> T fails E) -> (Job, T) {
+  var changed: (Job, T)? = none
   io.update(path, saved => {
     // A damaged file is never saved again with a new checksum.
     claim if succeeds { saved is some(was) and decode(was) is not none }
 
     // What's saved reads back as the job that's returned.
     claim if succeeds {
-      changed is some(kept) and if decode(result) returns read { read == kept }
+      changed is some((kept, _)) and if decode(result) returns read { read == kept }
     }
 
     var job = decode(saved else fail io.error(path, :missing)) else fail NotAJob {}
-    apply(edit job)
+    answer = apply(edit job)
     encoded = encode(job)
-    changed = job
+    changed = (job, answer)
     encoded
   })
 

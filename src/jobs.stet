@@ -43,9 +43,6 @@ pub type Job {
 
 pub Job is Bytes { is_saved = true }
 
-// The tester has already reported the opposite outcome for this test.
-pub data Contradiction {}
-
 pub table Status.outcome(self) -> Outcome? {
   :waiting                         => none
   :passed                          => :pass
@@ -75,7 +72,7 @@ pub spec fn Job.outcome_at(self, at: Int) -> Outcome? {
 }
 
 // Whether this job is for the same board as `was`, and has all of its tests, results and repairs,
-// and any failure that's new comes after those.
+// except that a pass may have become a failure. Any failure that's new comes after those repairs.
 pub spec fn Job.keeps(self, was: Job) -> Bool {
   @board == was.board
     and @net_names == was.net_names
@@ -83,7 +80,11 @@ pub spec fn Job.keeps(self, was: Job) -> Bool {
     and was.repairs.is_prefix_of(@repairs)
     and @entries.size >= was.entries.size
     and every at, entry in was.entries {
-      @entries[at].test == entry.test and (entry.status is :waiting or @entries[at] == entry)
+      @entries[at].test == entry.test and match entry.status {
+        :waiting => true
+        :passed => @entries[at].status is not :waiting
+        :failed_pair | :failed_group(_) => @entries[at] == entry
+      }
     }
     and every at, entry in @entries {
       if entry.status.outcome() == :fail and was.outcome_at(at) != :fail {
@@ -132,15 +133,15 @@ pub fn Job.new(
   Job { board, net_names, max_group, entries }
 }
 
-// Records a test's outcome, and plans the retests if a group failed. Recording the same outcome
-// again changes nothing, so a results file can be given twice.
+// Records a test's outcome, and plans the retests if a group failed. A failure replaces a pass, and
+// nothing changes a failure, so a results file can be given twice.
 pub fn Job.record(edit self, at: Size, outcome: Outcome) {
   require at < @entries.size
-  claim fails == ((old @entries)[at].status.outcome() is some(known) and known != outcome)
-  claim if (old @entries)[at].status is not :waiting { self == old self }
-  claim if succeeds { @entries[at].status.outcome() == outcome }
-  claim if outcome is :fail and (old @entries)[at].status is :waiting {
-    @entries[at].repairs_before_failure == @repairs.size
+  claim if (old self).outcome_at(at) == :fail or (old self).outcome_at(at) == outcome {
+    self == old self
+  } else {
+    @outcome_at(at) == outcome
+      and if outcome is :fail { @entries[at].repairs_before_failure == @repairs.size }
   }
 
   // No test is lost or changed, and no other test gets a result.
@@ -151,20 +152,20 @@ pub fn Job.record(edit self, at: Size, outcome: Outcome) {
 
   claim every added in (old @entries).size..@entries.size { @entries[added].status is :waiting }
 
-  if @entries[at].status.outcome() is some(known) {
-    if known != outcome { fail Contradiction {} }
-  } else if outcome is :pass {
+  if @entries[at].status.outcome() == :fail { return }
+  if outcome is :pass {
     @entries[at].status = :passed
+    return
+  }
+
+  @entries[at].repairs_before_failure = @repairs.size
+  if @entries[at].test.group.size == 1 {
+    @entries[at].status = :failed_pair
   } else {
-    @entries[at].repairs_before_failure = @repairs.size
-    if @entries[at].test.group.size == 1 {
-      @entries[at].status = :failed_pair
-    } else {
-      (first, second) = @entries[at].test.halves()
-      @entries[at].status = :failed_group(@entries.size)
-      @entries.push(Entry { test: first })
-      @entries.push(Entry { test: second })
-    }
+    (first, second) = @entries[at].test.halves()
+    @entries[at].status = :failed_group(@entries.size)
+    @entries.push(Entry { test: first })
+    @entries.push(Entry { test: second })
   }
 }
 

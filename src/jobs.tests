@@ -19,14 +19,24 @@ test "a failing group is halved until one pair is left" {
     == [:failed_group(1), :waiting, :failed_group(3), :failed_pair, :waiting]
 }
 
-test "a result may be repeated, but not contradicted" {
-  (outcome, opposite) = each((Outcome.pass, Outcome.fail), (Outcome.fail, Outcome.pass))
+test "a repeated result changes nothing, even after a repair, and nor does a pass after a failure" {
+  (first, second) =
+    each((Outcome.pass, Outcome.pass), (Outcome.fail, Outcome.fail), (Outcome.fail, Outcome.pass))
   var job = star_job(each(1, 5))
-  job.record(0, outcome)
+  job.record(0, first)
+  if each(false, true) { job.repair(Set.of([0])) }
   once = copy job
-  job.record(0, outcome)
-  expect job.record(0, opposite) fails Contradiction {}
+  job.record(0, second)
   expect job == once
+}
+
+test "a failure replaces a pass as of now, and its halves take the next numbers" {
+  var job = star_job(3)
+  job.record(0, :pass)
+  job.repair(Set.of([5]))
+  job.record(0, :fail)
+  expect job.groups() == [[1, 2, 3], [4, 5], [0], [1], [2, 3]]
+  expect job.entries[0].status == :failed_group(3) and job.entries[0].repairs_before_failure == 1
 }
 
 test "a repair's tests come after the others, and are halved like them" {

@@ -166,8 +166,8 @@ fn print_tests(file: cli.File) {
   io.write_stdout(sheets.waiting_tests(load_job(file)))
 }
 
-// `texts` has what each of the files holds.
-fn record_files(edit job: Job, files: [cli.File], texts: [Text]) {
+// `texts` has what each of the files holds. Returns a warning for each row with an opposite result.
+fn record_files(edit job: Job, files: [cli.File], texts: [Text]) -> List<Text> {
   claim if succeeds {
     every text in texts { sheets.record_results(sheet: text) returned _ }
   }
@@ -175,15 +175,22 @@ fn record_files(edit job: Job, files: [cli.File], texts: [Text]) {
   claim if succeeds { sheets.has_just_the_rows_read(old job, job) }
   claim if fails { sheets.record_results failed }
 
+  var warnings = List<Text>()
   for at, text in texts {
-    sheets.record_results(edit job, text) catch e {
+    opposites = sheets.record_results(edit job, text) catch e {
       fail match e {
         sheets.BadRow(bad) => refusal(files[at], "line {bad.line}: {bad.problem.message}")
         csv.ParseError(reason) => refusal(files[at], "{reason}")
         csv.RecordError(reason) => refusal(files[at], "{reason}")
       }
     }
+
+    for row in opposites {
+      warnings.push("{files[at].text()}: line {row.line}: {row.message()}")
+    }
   }
+
+  warnings
 }
 
 fn record(file: cli.File, results: [cli.File]) {
@@ -196,13 +203,14 @@ fn record(file: cli.File, results: [cli.File]) {
   }
 
   texts = results.map(result_file => io.read_text(result_file.path()))
-  job = job_file.change(
+  (job, warnings) = job_file.change(
     file.path(),
     (edit job) => record_files(edit job, results, texts),
   ) catch job_file.NotAJob(e) {
     fail refusal(file, "{e}")
   }
 
+  for warning in warnings { io.print_error("shorts: {system.unquoted_line(warning)}") }
   Console.print(report.summary(job))
 }
 
@@ -211,7 +219,7 @@ fn repair(file: cli.File, names: [Text], options: Repair) {
   claim before job_file.change(path, _) { path == file.path() }
   claim before repairs.record(_, given, now) { given == names and now == options.now }
 
-  job = job_file.change(file.path(), (edit job) => {
+  (job, _) = job_file.change(file.path(), (edit job) => {
     repairs.record(edit job, names, options.now) catch e { fail refusal(file, e.message()) }
   }) catch job_file.NotAJob(e) {
     fail refusal(file, "{e}")

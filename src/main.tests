@@ -7,6 +7,8 @@ const nets: [u8] = embed "../testdata/board.nets"
 const unchecked_job: [u8] = embed "../testdata/unchecked.job"
 const undated_job: [u8] = embed "../testdata/undated.job"
 const header = "board,test,net,group,result\n"
+const pass_replaced = "this test had the opposite result, which this fail replaces"
+const pass_skipped = "this test already has the opposite result, so this pass is skipped"
 
 // The C library can't see the simulated disk, and reads the geometry from the real testdata/.
 fn with_tool(scene: fn()) {
@@ -113,8 +115,9 @@ test "if any result is refused, none is recorded" with scenarios {
   with_job(() => {
     before = run_command("tests job")
     write_file("odd", "{header}SN1,3,D1,D0 D2,maybe\n")
-    expect run_command("record job first passes fails")
-      == refused("fails: line 2: this test already has the opposite result")
+    write_file("stray", "{header}SN2,3,D1,D0 D2,pass\n")
+    expect run_command("record job first passes fails stray")
+      == refused("stray: line 2: this result is for another board")
     expect run_command("record job first odd")
       == refused("odd: result: must be one of the allowed values (pass, fail), on line 2")
     write_file("cut", "{header}SN1,3,D1,D0 D2,pass\nSN1,2,GND")
@@ -245,11 +248,16 @@ test "a repair that needs no tests still keeps a board from being clean" with sc
   })
 }
 
-test "a result from before a repair can't be contradicted, or pass a retest" with scenarios {
+test "a result from before a repair can't undo a failure, or pass a retest" with scenarios {
   with_short(() => {
     expect run_command("repair job D1").exit_code == 0
-    expect run_command("record job passes")
-      == refused("passes: line 2: this test already has the opposite result")
+    saved = read_file_bytes("job")
+    expect run_command("record job passes") == CommandResult {
+      stdout: "SN1: unfinished, 5 of 6 tests done, 0 shorts found, 1 repair\n",
+      stderr: "shorts: passes: line 2: {pass_skipped}\n",
+    }
+
+    expect read_file_bytes("job") == saved
     expect run_command("record job first fails retests").stdout
       == "SN1: unfinished, 5 of 6 tests done, 0 shorts found, 1 repair\n"
   })
@@ -398,10 +406,26 @@ test "a board isn't clean once a rerun has found a short" with scenarios {
   with_groups_of_two(() => {
     write_file("rerun", "{header}SN1,3,GND,D2,fail\n")
     expect run_command("record job passes").exit_code == 0
-    _ = run_command("record job rerun")
+    expect run_command("record job rerun") == CommandResult {
+      stdout: "SN1: faulty, 4 of 4 tests done, 1 short found\n",
+      stderr: "shorts: rerun: line 2: {pass_replaced}\n",
+    }
+
     expect run_command("report job") == CommandResult {
       exit_code: 1,
       stdout: "short: GND to D2 (test 3)\nSN1: faulty, 4 of 4 tests done, 1 short found\n",
     }
+  })
+}
+
+test "each row with an opposite result is named, and a repeated failure isn't" with scenarios {
+  with_groups_of_two(() => {
+    write_file("rerun", "{header}SN1,1,GND,+5V CLK,pass\nSN1,4,D1,D0 D2,fail\n")
+    expect run_command("record job passes rerun rerun passes") == CommandResult {
+      stdout: "SN1: unfinished, 4 of 6 tests done, 0 shorts found\n",
+      stderr: "shorts: rerun: line 3: {pass_replaced}\nshorts: passes: line 5: {pass_skipped}\n",
+    }
+
+    expect run_command("tests job").stdout == "{header}SN1,5,D1,D0,\nSN1,6,D1,D2,\n"
   })
 }

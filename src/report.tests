@@ -2,6 +2,7 @@
 // This covers the reading of CSV, which the proofs take as given.
 import csv
 import ./helpers { run_tests, star_job }
+import ./jobs { Outcome }
 import ./repairs
 
 // Some need quotes, and some look like a number, a result or another name.
@@ -32,11 +33,11 @@ fn Model.cells(self, at: Int, result: Str) -> List<Text> {
   ["S,1", "{at + 1}", @tests[at].net, @tests[at].group.join(" "), result]
 }
 
-// Returns false if this contradicts an earlier result.
+// Returns false if the test had the opposite result.
 fn Model.record(edit self, at: Int, result: Str) -> Bool {
   ModelTest { net, group, result: known, .. } = copy @tests[at]
   if result == "" or known == result { return true }
-  if known != "" { return false }
+  if known == "fail" { return false }
 
   @tests[at].result = result
   if result == "fail" and group.size > 1 {
@@ -45,7 +46,7 @@ fn Model.record(edit self, at: Int, result: Str) -> Bool {
     @tests.push(ModelTest { net, group: group[group.size / 2..] })
   }
 
-  true
+  known == ""
 }
 
 fn Model.waiting(self) -> List<Int> {
@@ -154,33 +155,26 @@ fn job_and_model(max_group: Limit) -> (Job, Model) {
 test "sheets and reports agree with a plain model" (files: List<ResultsFile>, max_group: Limit) {
   var (job, model) = job_and_model(max_group)
   for file in files {
-    var next_job = copy job, next_model = copy model, is_consistent = true
+    var opposites = List<sheets.Opposite>()
     var sheet = csv.Writer.for_programs(',')
     sheet.write_row(columns[file.turn..] + columns[..file.turn])
-    for (pick, answer) in file.rows {
-      at = pick % next_model.tests.size
+    for row, (pick, answer) in file.rows {
+      at = pick % model.tests.size
       result = match answer {
         :passed => "pass"
         :failed => "fail"
         :blank => ""
       }
 
-      cells = next_model.cells(at, result)
+      cells = model.cells(at, result)
       sheet.write_row(cells[file.turn..] + cells[..file.turn])
-      is_consistent = next_model.record(at, result) and is_consistent
-    }
-
-    text = sheet.take_text()
-    if is_consistent {
-      sheets.record_results(edit next_job, text)
-      (job, model) = (next_job, next_model)
-    } else {
-      expect sheets.record_results(edit next_job, text) fails sheets.BadRow {
-        problem: :contradiction,
-        ..,
+      if not model.record(at, result) {
+        outcome: Outcome = if answer is :failed { :fail } else { :pass }
+        opposites.push(sheets.Opposite { line: row + 2, outcome })
       }
     }
 
+    expect sheets.record_results(edit job, sheet.take_text()) == opposites
     expect csv.rows(sheets.waiting_tests(job), ',') == model.sheet()
     expect full(job) == model.report()
   }
@@ -219,8 +213,14 @@ test "repairs agree with a plain model" (rounds: Few<Round>, max_group: Limit) {
   }
 }
 
-// The tester answers just some of the waiting tests, and then `nets` are repaired.
-data EarlyRound { answers: List<(Pick, Bool)>, nets: Few<NetPick>, now: Bool }
+// The tester answers just some of the waiting tests, and reruns some others. Then `nets` are
+// repaired.
+data EarlyRound {
+  answers: List<(Pick, Bool)>,
+  reruns: Few<(Pick, Bool)>,
+  nets: Few<NetPick>,
+  now: Bool,
+}
 
 test "repairs while tests are waiting agree with a plain model" (
   rounds: Few<EarlyRound>,
@@ -234,6 +234,12 @@ test "repairs while tests are waiting agree with a plain model" (
       at = waiting[pick % waiting.size]
       job.record(at, if has_failed { :fail } else { :pass })
       expect model.record(at, if has_failed { "fail" } else { "pass" })
+    }
+
+    for (pick, has_failed) in round.reruns {
+      at = pick % model.tests.size
+      job.record(at, if has_failed { :fail } else { :pass })
+      _ = model.record(at, if has_failed { "fail" } else { "pass" })
     }
 
     given = round.nets.map(net => names[net])

@@ -19,7 +19,16 @@ pub table Problem | message: Str {
   other_board     | "this result is for another board"
   unknown_test    | "no test has this number"
   other_nets      | "the test with this number has a different net or group"
-  contradiction   | "this test already has the opposite result"
+}
+
+// A row whose test already had the opposite result. `outcome` is the row's.
+pub data Opposite { line: Size, outcome: Outcome }
+
+pub fn Opposite.message(self) -> Str {
+  match @outcome {
+    :fail => "this test had the opposite result, which this fail replaces"
+    :pass => "this test already has the opposite result, so this pass is skipped"
+  }
 }
 
 // People number tests from 1.
@@ -85,9 +94,9 @@ pub fn waiting_tests(job: Job) -> Text {
   sheet
 }
 
-// Records each row that has a result. After a failure the job has some of the rows, so don't save
-// it.
-pub fn record_results(edit job: Job, sheet: Str) {
+// Records each row that has a result, and returns those that the user should be told of. After a
+// failure the job has some of the rows, so don't save it.
+pub fn record_results(edit job: Job, sheet: Str) -> List<Opposite> {
   claim before csv.named_reader(text, _, _) { text == sheet }
   claim if succeeds {
     record_rows returned _ and has_just_the_rows_read(old job, job)
@@ -105,7 +114,7 @@ pub fn record_results(edit job: Job, sheet: Str) {
   record_rows(edit job, edit reader)
 }
 
-fn record_rows(edit job: Job, edit reader: csv.Reader) {
+fn record_rows(edit job: Job, edit reader: csv.Reader) -> List<Opposite> {
   // The sheet is read to its end, and no row is passed over.
   claim before csv.Reader.next {
     csv.Reader.next.calls.size == csv.Reader.decode<Row>.calls.size
@@ -122,15 +131,23 @@ fn record_rows(edit job: Job, edit reader: csv.Reader) {
     csv.Reader.next failed or csv.Reader.decode<Row> failed or record_row failed
   }
 
+  var opposites = List<Opposite>()
   while reader.next() {
-    record_row(edit job, reader.decode<Row>()) catch Problem(problem) {
+    row = reader.decode<Row>()
+    is_opposite = record_row(edit job, row) catch Problem(problem) {
       fail BadRow { line: reader.line, problem }
     }
+
+    if is_opposite and row.result is some(outcome) {
+      opposites.push(Opposite { line: reader.line, outcome })
+    }
   }
+
+  opposites
 }
 
-// Each row that has been read is recorded against the test that it names. Every result that's new
-// came from such a row, and nothing is lost.
+// Each row that has been read is recorded against the test that it names, unless that has failed.
+// Every result that's new came from such a row, and no failure is lost.
 pub spec fn has_just_the_rows_read(was: Job, job: Job) -> Bool {
   job.keeps(was)
     and every csv.Reader.decode<Row> returned row { is_recorded(row, job) }
@@ -142,7 +159,8 @@ pub spec fn has_just_the_rows_read(was: Job, job: Job) -> Bool {
 }
 
 spec fn is_recorded(row: Row, job: Job) -> Bool {
-  names_its_test(row, job) and (row.result is none or row.result == job.outcome_at(row.test - 1))
+  known = job.outcome_at(row.test - 1)
+  names_its_test(row, job) and (row.result is none or known == row.result or known == :fail)
 }
 
 // Whether the job has a test with this row's number, and the row has its board, net and group.
@@ -157,9 +175,13 @@ spec fn contradicts(row: Row, job: Job) -> Bool {
   row.result is some(outcome) and job.outcome_at(row.test - 1) is some(known) and known != outcome
 }
 
-fn record_row(edit job: Job, row: Row) {
-  claim succeeds == (names_its_test(row, old job) and not contradicts(row, old job))
-  claim if succeeds { is_recorded(row, job) }
+// Returns whether the row's test had the opposite result.
+fn record_row(edit job: Job, row: Row) -> Bool {
+  claim succeeds == names_its_test(row, old job)
+  claim if succeeds {
+    is_recorded(row, job) and result == contradicts(row, old job)
+  }
+
   claim job.keeps(old job)
 
   // A failure that the tester reports is never lost, and no row turns one into a pass.
@@ -185,9 +207,10 @@ fn record_row(edit job: Job, row: Row) {
     fail Problem.other_nets
   }
 
-  if row.result is some(outcome) {
-    job.record(at, outcome) catch _ { fail Problem.contradiction }
-  }
+  outcome = row.result else return false
+  is_opposite = job.entries[at].status.outcome() is some(known) and known != outcome
+  job.record(at, outcome)
+  is_opposite
 }
 
 // A sheet that's at the tester is still good after a repair. `record_row` accepts just such rows.
