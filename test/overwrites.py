@@ -1,0 +1,54 @@
+#!/usr/bin/env python3
+"""Overwrites the geometry while the real index is reading it."""
+import ctypes
+import os
+import select
+import subprocess
+import sys
+from pathlib import Path
+
+IN_ACCESS = 1
+
+
+def row(pads, y):
+    """The even pads come first, so a mix of two rows has lost most of its pairs."""
+    order = [*range(0, pads, 2), *range(1, pads, 2)]
+    return "".join(f"round N{pad} 1 {pad * 300} {y} 100\n" for pad in order).encode() + b"end\n"
+
+
+def in_place(contents):
+    with open("g", "r+b") as file:
+        file.write(contents)
+
+
+def check_overwrite(pads, old, new, write):
+    """Starts to write as soon as the index has read something. Either the plan is whole, or it's
+    refused because the file changed."""
+    Path("nets").write_text("".join(f"N{pad}\n" for pad in range(pads)))
+    Path("g").write_bytes(old)
+    os.utime("g", (0, 0))
+    reads = libc.inotify_init()
+    assert libc.inotify_add_watch(reads, b"g", IN_ACCESS) >= 0
+    with subprocess.Popen([os.environ["PROGRAM"], "plan", "job", "--board", "S", "--nets", "nets",
+                           "--geometry", "g", "--clearance", "200", "--max-group", "4"],
+                          stdout=subprocess.PIPE, stderr=subprocess.PIPE, text=True) as planner:
+        assert select.select([reads], [], [], 60)[0], "the geometry was never read"
+        write(new)
+        out, err = planner.communicate()
+    os.close(reads)
+
+    outcome = (write.__name__, planner.returncode, out, err)
+    if planner.returncode == 0:
+        assert out.endswith(f" for {pads - 1:,} pairs of nets\n"), outcome
+        os.remove("job")
+    else:
+        assert (planner.returncode, out) == (2, "") and "changed" in err, outcome
+        assert not os.path.exists("job"), outcome
+
+
+libc = ctypes.CDLL(None)
+if not hasattr(libc, "inotify_init"):
+    Path(os.environ["SKIP_FILE"]).write_text("it needs Linux's inotify to see when the index reads")
+    sys.exit()
+
+check_overwrite(300_000, row(300_000, 1000), row(300_000, 9000), in_place)
