@@ -88,7 +88,8 @@ def check_repair(job, max_group, neighbours, shorted):
 
 def check_early_repair(job, rows, max_group, neighbours, shorted):
     """The tester runs the first sheet, `rows`. Before its results are recorded, a repair mends every
-    short and makes a new one. Checks that the sheet is still good, and that the new short is found."""
+    short and makes a new one. Checks that the sheet is still good, and that the new short is found.
+    The old shorts that the sheet pinned down stay open, since they were recorded after the repair."""
     nets = frozenset().union(*shorted)
     expected = {pair for pair in neighbours if pair & nets}
     run("repair", job, "--now", *sorted(nets))
@@ -101,7 +102,8 @@ def check_early_repair(job, rows, max_group, neighbours, shorted):
     run_sheet(job, rows, max_group, shorted)
     run_tests(job, waiting_tests(job), max_group, made)
     lines = [line.split() for line in run("report", job, exit_code=1).splitlines()]
-    assert {frozenset((line[1], line[3])) for line in lines if line[0] == "short:"} == made, (job, lines)
+    late = {pairs_of(row)[0] for row in rows if len(pairs_of(row)) == 1} & shorted
+    assert {frozenset((line[1], line[3])) for line in lines if line[0] == "short:"} == made | late, (job, lines)
 
 
 def check_crashing_index(job, clearance, max_group, neighbours, crash_after):
