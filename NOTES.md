@@ -32,14 +32,14 @@ None.
 - A row with an empty result is skipped, and so is a result that's already recorded. Extra columns are ignored.
 - Net names are case-sensitive. An empty net list is refused, and so are a repeated name, a net with no copper, and copper for a net that isn't listed.
 - The geometry's `end` is in lower case, may have blanks around it, and needs no line ending. Anything after it but blank lines and comments, even a second `end`, is refused with its line number. A net may be named `end`, and the net list has no end line.
-- A geometry file is refused for its first malformed line, even one that a cut left, or else as incomplete, and only then for a net with no copper.
+- A geometry file is refused for changing while it's read, or else for its first malformed line, even one that a cut left, or else as incomplete, and only then for a net with no copper.
 - Counts in a summary have commas, as in `4,560 of 4,560 tests done`. A test's own number has none, in sheets or in the report, and nor has a repair's.
 - A board that has no neighbouring nets needs no tests, and is clean unless it has had a repair.
 - A net gets three tries for its list. Nets with no list are all tested against each other, however many there are, since a slow test is better than none. Their other neighbours' lists still name them.
 - A list from the index that has an invalid id, or the net itself, is thrown away and counts as one of the net's three tries.
 - A load of the index that crashes, the first or a rebuild, is tried up to ten times in a row. Those don't count among a net's three tries.
 - Each crash of the index, and each net that got no list, is reported on standard error.
-- No job is saved if the index can't be rebuilt, or if it's rebuilt from a geometry file that has changed.
+- No job is saved if the index can't be rebuilt, or if it's rebuilt from a geometry file that has changed. A rebuild that finds the file refused, or being written to, counts as one of its ten tries.
 - Geometry that isn't a regular file, or whose path isn't UTF-8, is refused before the net list is read. Standard input is refused however it's given.
 - Geometry in /dev, /proc or /sys is refused before the program starts, with exit code 2 and in the runtime's words, which don't include `regular`.
 - If `plan`, `record` or `repair` can't print its summary, it exits with 101, but the job has been saved. A repair that's given again then counts twice, unless it's refused, as it is without `--now` while a test is waiting.

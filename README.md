@@ -75,6 +75,8 @@ The geometry file has one shape on each line, and a line that begins with `#` is
 
 The file has to finish with a line that holds just `end`, and without one it's refused as incomplete. Only blank lines and comments may follow it. testdata/board.geo is a whole sample. The index reads the file again after a crash, so it has to be a regular file or a link to one, and not a pipe or standard input.
 
+**Let an export finish before you run `plan`.** If the geometry is written to while it's being read, `plan` refuses, says that it changed, and saves no job. But a file that's already partly overwritten, by a writer that then pauses for the whole of the read, can go unnoticed and lose pairs. So can one whose writer leaves its size and modification time as they were, and only changes parts that haven't been read yet. A change after the read is only noticed if the index has to be rebuilt, and otherwise the plan is for the old version. Writing the export under another name, and then renaming it, never gives a mix.
+
 A track has round ends, and a rectangle is given by two opposite corners. LAYER is a number from 1, or `all` for a via or a through-hole pad. Lengths, including the clearance, are whole micrometres, up to 100 m. Two nets are neighbours if they have copper on the same layer whose edges are at most the clearance apart.
 
 ## What's proved
@@ -112,12 +114,14 @@ The job file:
 
 ## What's checked as it runs
 - Each list from the C index holds valid net ids, and never the net itself.
-- An index that's rebuilt after a crash has read the same geometry as the first, going by a checksum. A file that's overwritten during the first load can go unnoticed and lose pairs, so don't write to it while `plan` runs.
+- An index that's rebuilt after a crash has read the same geometry as the first, going by a checksum.
+- After each load, the geometry's size and modification time are as they were, and reading it again gives the same checksum.
 - A job file, when it's read, keeps the rules above about groups and their halves, and its repairs refer only to its own nets and tests.
 
 ## What's only tested
 - The C index and its glue. They're compared with a plain model on random boards, and tried on a dense board and on two neighbours that each have 70,000 others. A net that got no list relies on its neighbours' lists naming it.
 - That a geometry file that has lost its end is refused. Two boards are cut at every byte.
+- That geometry that's overwritten during `plan` gives one version's whole plan or is refused. test/overwrites.py tries six kinds of writer, and needs Linux's inotify.
 - That standard input, and a name that isn't UTF-8, are refused as geometry, and that the index checks the kind of file again at each load.
 - Recovery from the index's crashes, in a search, in a rebuild and in the first load. To cause them, set `NINDEX_CRASH_AFTER=N`, and each index crashes once it has found more than N neighbours. test/load_crashes.py kills the index as it opens the geometry, and needs Linux's file leases.
 - That each pair is in just one of the first tests, and that `plan` reads the net list and the geometry from the files that were named.

@@ -6,9 +6,11 @@
 #include <stdlib.h>
 #include <string.h>
 #include <sys/stat.h>
+#include <unistd.h>
 
 #define BLANKS " \t\r\n"
 #define MAX_WORDS 8
+#define EMPTY_CHECKSUM 0xcbf29ce484222325u
 
 typedef struct { const char *name; size_t net; } NamedNet;
 
@@ -139,6 +141,25 @@ static int read_shapes(Geometry *geometry, FILE *file, const NamedNet *nets, Geo
   return is_read && has_ended;
 }
 
+/* Whether the file is as it was when it was opened, and what has been read of it still has this
+   checksum. Its time shows a write ahead of the reader. Reading it again shows one that its time
+   doesn't, such as a single long write that had already begun. */
+static int is_unchanged(FILE *file, const struct stat *opened, uint64_t checksum) {
+  char bytes[16384];
+  uint64_t again = EMPTY_CHECKSUM;
+  for (off_t at = 0, end = ftello(file); at < end;) {
+    size_t wanted = end - at < (off_t)sizeof bytes ? (size_t)(end - at) : sizeof bytes;
+    ssize_t size = pread(fileno(file), bytes, wanted, at);
+    if (size <= 0) return 0;
+    again = add_to_checksum(again, bytes, (size_t)size);
+    at += size;
+  }
+
+  struct stat now;
+  return again == checksum && fstat(fileno(file), &now) == 0 && now.st_size == opened->st_size
+    && now.st_mtim.tv_sec == opened->st_mtim.tv_sec && now.st_mtim.tv_nsec == opened->st_mtim.tv_nsec;
+}
+
 /* A net with no copper would never be tested, and most likely means that the export left it out. */
 static int group_by_net(Geometry *geometry, const char *const *names, GeometryError *error) {
   size_t at = 0;
@@ -160,7 +181,7 @@ int geometry_read(Geometry *geometry, const char *path, const char *const *names
     .shapes = allocate(0, sizeof(Shape)),
     .first_shape = allocate(net_count + 1, sizeof(size_t)),
     .net_count = net_count,
-    .checksum = 0xcbf29ce484222325u,
+    .checksum = EMPTY_CHECKSUM,
   };
 
   /* Opening a pipe could wait for ever. The caller can't always rule one out, since the file may
@@ -172,8 +193,9 @@ int geometry_read(Geometry *geometry, const char *path, const char *const *names
   }
 
   FILE *file = fopen(path, "r");
-  if (!file) {
+  if (!file || fstat(fileno(file), &status) != 0) {
     *error = (GeometryError){.message = strerror(errno)};
+    if (file) fclose(file);
     return 0;
   }
 
@@ -181,7 +203,12 @@ int geometry_read(Geometry *geometry, const char *path, const char *const *names
   for (size_t net = 0; net < net_count; net++) nets[net] = (NamedNet){names[net], net};
   qsort(nets, net_count, sizeof *nets, by_name);
 
+  /* A mix of two versions may look malformed or incomplete, so this comes before those errors. */
   int is_read = read_shapes(geometry, file, nets, error);
+  if (!ferror(file) && !is_unchanged(file, &status, geometry->checksum)) {
+    *error = (GeometryError){.message = "the file changed while it was being read"};
+    is_read = 0;
+  }
   free(nets);
   fclose(file);
   return is_read && group_by_net(geometry, names, error);

@@ -1,4 +1,5 @@
 // Asks the index for every net's neighbours, and carries on when it crashes.
+import glue
 import grants
 import reopen
 import tasks
@@ -19,6 +20,7 @@ pub data Survey {
 
 pub table IndexLost | message: Str {
   not_rebuilt       | "the neighbour index crashed, and couldn't be rebuilt from this file"
+  now_refused       | "the neighbour index crashed, and couldn't be rebuilt from this file, which has changed or can't be read"
   geometry_changed  | "the file changed while the board was being planned"
 }
 
@@ -153,13 +155,18 @@ fn load(index: Index) -> u64 {
 
 // Loads the index again if it has crashed. The file was accepted once, so a refusal may not last.
 fn reload(index: Index, checksum: u64) {
+  var reason = IndexLost.not_rebuilt
   for _ in 0..max_loads {
-    found = load_once(index) catch _ { continue }
+    found = load_once(index) catch e {
+      if e is glue.LibraryError(_) { reason = :now_refused }
+      continue
+    }
+
     if found != checksum { fail IndexLost.geometry_changed }
     return
   }
 
-  fail IndexLost.not_rebuilt
+  fail reason
 }
 
 fn load_once(index: Index) -> u64 {

@@ -130,4 +130,4 @@ expect_whole_plan("rewritten", WHOLE, WHOLE.removesuffix(b"end\n"), WHOLE, WHOLE
 expect_no_plan("changed", WHOLE, MOVED, exit_code=2,
                message="changed.geo: the file changed while the board was being planned")
 expect_no_plan("spoiled", WHOLE, *[(TESTDATA / "board.nets").read_bytes()] * 10, exit_code=2,
-               message="spoiled.geo: the neighbour index crashed, and couldn't be rebuilt")
+               message="spoiled.geo: the neighbour index crashed, and couldn't be rebuilt from this file, which has changed")
