@@ -15,8 +15,8 @@ fn with_tool(scene: fn()) {
   scenarios.run(main, autostart: false, files: [("nets", nets)], scene)
 }
 
-fn plan_command(board: Str = "SN1", max_group: Int = 4) -> Text {
-  "plan job --board {board} --nets nets --geometry testdata/board.geo --clearance 200 --max-group {max_group}"
+fn plan_command(board: Str = "SN1", max_group: Int = 4, clearance: Int = 200) -> Text {
+  "plan job --board {board} --nets nets --geometry testdata/board.geo --clearance {clearance} --max-group {max_group}"
 }
 
 fn refused(message: Str) -> CommandResult {
@@ -427,5 +427,14 @@ test "each row with an opposite result is named, and a repeated failure isn't" w
     }
 
     expect run_command("tests job").stdout == "{header}SN1,5,D1,D0,\nSN1,6,D1,D2,\n"
+  })
+}
+
+test "a clearance that finds no pair is refused, and leaves no job" with scenarios {
+  with_tool(() => {
+    expect run_command(plan_command(clearance: 8)) == refused(
+      "no two nets are within the clearance of 8 micrometres, so there's nothing to test"
+    )
+    expect read_file_bytes("job") is none
   })
 }
