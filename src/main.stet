@@ -52,6 +52,9 @@ Plan is cli.Cli {
 // Only a whole job, with its checksum, is ever written.
 claim never uses files except [files.read, job_file.create, job_file.change]
 
+// A job with no tests would be clean with nothing run on its board.
+claim before job_file.create(_, saved) { not saved.entries.is_empty() }
+
 // Nothing else is printed beside a sheet or a report.
 claim never uses Stdout except [
   plan,
