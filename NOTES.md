@@ -34,7 +34,8 @@ None.
 - The geometry's `end` is in lower case, may have blanks around it, and needs no line ending. Anything after it but blank lines and comments, even a second `end`, is refused with its line number. A net may be named `end`, and the net list has no end line.
 - A geometry file is refused for changing while it's read, or else for its first malformed line, even one that a cut left, or else as incomplete, and only then for a net with no copper.
 - Counts in a summary have commas, as in `4,560 of 4,560 tests done`. A test's own number has none, in sheets or in the report, and nor has a repair's.
-- A board that has no neighbouring nets needs no tests, and is clean unless it has had a repair.
+- A plan with no pair is refused after every other check of the input, but before any try at saving, so a job's folder that's missing or can't be written to isn't reported then.
+- An older build's job that has no tests is clean, unless it has had a repair.
 - A net gets three tries for its list. Nets with no list are all tested against each other, however many there are, since a slow test is better than none. Their other neighbours' lists still name them.
 - A list from the index that has an invalid id, or the net itself, is thrown away and counts as one of the net's three tries.
 - A load of the index that crashes, the first or a rebuild, is tried up to ten times in a row. Those don't count among a net's three tries.

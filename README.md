@@ -79,6 +79,8 @@ The file has to finish with a line that holds just `end`, and without one it's r
 
 A track has round ends, and a rectangle is given by two opposite corners. LAYER is a number from 1, or `all` for a via or a through-hole pad. Lengths, including the clearance, are whole micrometres, up to 100 m. Two nets are neighbours if they have copper on the same layer whose edges are at most the clearance apart.
 
+`plan` refuses a board with no pair to test, even a board of one net, since the clearance may have been given in another unit. **A wrong clearance that finds some pairs isn't caught,** and the pairs that it misses are never tested.
+
 ## What's proved
 These rules are about the neighbours that the index reports, and the rows that are read from a results file. Finding every neighbour, reading the rows, and saving a job after `record` or `repair` are only tested.
 
@@ -86,6 +88,7 @@ Planning:
 - The index is asked about every net, at the clearance that was given. The list that's used for a net is one that the index returned for it, whole, and a net goes without only after three failed tries.
 - Each pair in those lists is covered by a test in the job that's saved, and so is each pair of nets that both got no list.
 - `plan` looks at the geometry file before the index does, and goes no further if it finds anything but a regular file.
+- `plan` never saves a job with no tests.
 - The net names that are accepted are single words, and all differ.
 
 Tests and results:

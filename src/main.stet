@@ -66,7 +66,7 @@ claim never uses Stdout except [
   cli.report,
 ]
 
-// A message for the user, which names the file that it's about.
+// A message for the user, which names any file that it's about.
 type Refusal { message: Text }
 
 fn refusal(file: cli.File, reason: Str) -> Refusal {
@@ -149,6 +149,11 @@ fn plan(file: cli.File, options: Plan) {
   }
 
   job = Job.new(options.board, names, found.neighbours, options.max_group)
+  if job.entries.is_empty() {
+    reach = "the clearance of {options.clearance} micrometres"
+    fail Refusal { message: "no two nets are within {reach}, so there's nothing to test" }
+  }
+
   job_file.create(file.path(), job)
   Console.print("{job.board}: {describe_plan(job.entries)}")
 }

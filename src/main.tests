@@ -6,6 +6,7 @@ import server/scenarios {
 const nets: [u8] = embed "../testdata/board.nets"
 const unchecked_job: [u8] = embed "../testdata/unchecked.job"
 const undated_job: [u8] = embed "../testdata/undated.job"
+const job_with_no_tests: [u8] = embed "../testdata/no_tests.job"
 const header = "board,test,net,group,result\n"
 const pass_replaced = "this test had the opposite result, which this fail replaces"
 const pass_skipped = "this test already has the opposite result, so this pass is skipped"
@@ -436,5 +437,14 @@ test "a clearance that finds no pair is refused, and leaves no job" with scenari
       "no two nets are within the clearance of 8 micrometres, so there's nothing to test"
     )
     expect read_file_bytes("job") is none
+  })
+}
+
+test "an earlier build's job with no tests is still read" with scenarios {
+  with_tool(() => {
+    write_file("job", job_with_no_tests)
+    expect run_command("report job")
+      == CommandResult { stdout: "SN1: clean, 0 of 0 tests done, 0 shorts found\n" }
+    expect run_command(plan_command(clearance: 8)) == refused("job: this job already exists")
   })
 }

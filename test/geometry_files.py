@@ -145,6 +145,11 @@ check_kinds_of_file()
 check_standard_input()
 check_names()
 
+# A board with no pair is refused, even if it has just one net, but only once its geometry is accepted.
+Path("nets").write_text("A\n")
+expect_refusal(plan_from(b"round A all 0 0 300\nend\n"), "clearance", "micrometres")
+expect_refusal(plan_from(b"round A all 0 0 300\n"), "b.geo: ", "incomplete")
+
 # Here a cut can leave the word as the last one of a comment or a shape, or make a pad too small.
 Path("nets").write_text("GND\nend\n")
 check_every_cut(b"\xef\xbb\xbfround GND 1 0 0 300\r\nround end 1 9000 0 300\r\n# end of the pads\r\n\r\n"

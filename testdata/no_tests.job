@@ -1,0 +1,1 @@
+JOB1ÓªûË…¹“BmYÚÈ«íCSN1`gCGNDC+5VCCLKBD0BD1BD2ERESET`
