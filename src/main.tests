@@ -448,3 +448,21 @@ test "an earlier build's job with no tests is still read" with scenarios {
     expect run_command(plan_command(clearance: 8)) == refused("job: this job already exists")
   })
 }
+
+test "a short that fails a waiting test and a repair's test is counted once" with scenarios {
+  with_groups_of_two(() => {
+    expect run_command("repair job --now D2").exit_code == 0
+    write_file("a", "{header}SN1,1,GND,+5V CLK,pass\nSN1,2,GND,D0 D1,pass\nSN1,3,GND,D2,pass\n")
+    write_file("b", "{header}SN1,4,D1,D0 D2,fail\nSN1,5,D2,GND D1,fail\n")
+    write_file(
+      "c",
+      "{header}SN1,6,D1,D0,pass\nSN1,8,D2,GND,pass\nSN1,7,D1,D2,fail\nSN1,9,D2,D1,fail\n",
+    )
+    summary = "SN1: faulty, 9 of 9 tests done, 1 short found, 1 repair\n"
+    expect run_command("record job a b c") == CommandResult { stdout: summary }
+    expect run_command("report job") == CommandResult {
+      exit_code: 1,
+      stdout: "repair 1: D2 (1 test)\nshort: D1 to D2 (test 7)\n{summary}",
+    }
+  })
+}
