@@ -57,6 +57,31 @@ pub fn shorts(job: Job) -> List<Short> {
   found
 }
 
+// The shorts that no repair has closed.
+pub fn open_shorts(job: Job) -> List<Short> {
+  // No pair is counted twice, whichever of its nets was driven.
+  claim every place, short in result {
+    every earlier in result[..place] { not short.is_between(earlier.net, earlier.other) }
+  }
+
+  // Just the pairs with an open finding are counted.
+  claim every short in result {
+    is_shown_by_its_test(job, short) and is_open_finding(job, short.at)
+  }
+
+  claim every at, entry in job.entries {
+    if entry.status is :failed_pair and is_open_finding(job, at) {
+      any short in result { entry.test.covers(short.net, short.other) }
+    }
+  }
+
+  shorts(job).filter(short => closing_repair(job, short.at) is none)
+}
+
+spec fn Short.is_between(self, a: Net, b: Net) -> Bool {
+  (@net == a and @other == b) or (@net == b and @other == a)
+}
+
 spec fn is_shown_by_its_test(job: Job, short: Short) -> Bool {
   short.at < job.entries.size
     and job.entries[short.at].status.outcome() == :fail

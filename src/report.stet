@@ -16,8 +16,7 @@ pub fn summary(job: Job) -> Text {
 
   done = job.entries.count(entry => entry.status is not :waiting)
   progress = "{done.with_commas()} of {job.entries.size.with_noun("test", "tests")} done"
-  open = findings.shorts(job).count(short => findings.closing_repair(job, short.at) is none)
-  found = "{open.with_noun("short", "shorts")} found"
+  found = "{findings.open_shorts(job).size.with_noun("short", "shorts")} found"
   line = "{job.board}: {findings.verdict(job).name}, {progress}, {found}"
   if job.repairs.is_empty() { return line }
   "{line}, {job.repairs.size.with_noun("repair", "repairs")}"
