@@ -19,6 +19,7 @@ None.
 13. When no test is waiting, a repair is the same with or without `--now`.
 14. Once a new failure is recorded, the board is neither clean nor repaired until a later repair.
 15. No row that's accepted turns a failure into a pass.
+16. No pair is counted twice among a board's open shorts.
 
 ## Other rules
 - Each pair of neighbours is in one first test. The net with more neighbours drives, or the earlier one in the net list if they tie.
@@ -50,8 +51,8 @@ None.
 - A finding is a short or an unexplained failure. It's open until repairs made after its failure was recorded have, between them, named its driven net or every net of its group. An unexplained failure dates from its group's result, and not its halves'. A short that survives a repair is a new finding.
 - A failed group isn't a finding while either of its halves is waiting.
 - A failure that was recorded by a build that didn't date failures is closed by repairs made after its test was planned.
-- A pair that's in both a waiting test and a repair's test can fail in both. Each failed test of the single pair is a short of its own, in the report and in the summary's count.
+- A pair that's in both a waiting test and a repair's test can fail in both. Among the open findings, and under each repair, a pair is listed once, by its lowest-numbered failed test there, with that test's driven net first.
 - The verdict is `unfinished` while a test is waiting, and else `faulty` while a finding is open. Otherwise it's `repaired` if the board has had a repair.
 - The report begins with each repair, its nets in net-list order and the count of its tests without later halves. Under it are the shorts and then the unexplained failures that it closed, each in test order.
-- A summary counts all of the job's tests but only its open shorts, and counts repairs only if there are any.
+- A summary counts all of the job's tests but only the pairs with an open short, and counts repairs only if there are any.
 - `repair` is refused while a test is waiting, unless it has `--now`, or else for the first name that isn't one of the job's nets, or else if it has no names and no finding is open. The job is left as it is.

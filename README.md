@@ -59,7 +59,7 @@ A finding is a short or an unexplained failure. It's open until repairs made aft
 
     tmp/main repair tmp/SN1.job --now D2
 
-The waiting tests stay as they are, so a sheet that's already at the tester is still good, and the repair's tests take the next numbers. **A pair with a named net gets a new test even if it's in a waiting one,** since that may have been run before the repair. So one short can fail both tests, and be listed and counted twice. With no names, a failed group isn't taken while either of its halves is waiting.
+The waiting tests stay as they are, so a sheet that's already at the tester is still good, and the repair's tests take the next numbers. **A pair with a named net gets a new test even if it's in a waiting one,** since that may have been run before the repair. If one short fails both tests, it's listed and counted once, by the lower number. With no names, a failed group isn't taken while either of its halves is waiting.
 
 Jobs that older builds saved with a checksum can still be used. A failure that one of those builds recorded is closed by repairs made after its test was planned. But older builds refuse, as damaged, any job that this one has saved.
 
@@ -107,7 +107,8 @@ Repairs:
 - Once a new failure is recorded, the board is neither clean nor repaired until a later repair. Only repairs made after that count toward closing it.
 
 The report:
-- `report` prints one line for each failed test of a single pair, with those two nets' names, and calls no other pair shorted. Its lines for unexplained failures and repairs, and its summary, match the job too. Each finding is listed under the repair that closed it, or else as open.
+- `report` names each pair that failed a test of its own, and calls no other pair shorted. Among the open findings, and under each repair, a pair has one line, for its lowest-numbered failed test there. Its lines for unexplained failures and repairs, and its summary, match the job too. Each finding is listed under the repair that closed it, or else as open.
+- A summary counts each pair with an open short exactly once.
 - If a planned pair fails every test that it's in, the finished job's report names that pair.
 - If `report` prints its report, it exits with 0 exactly when every test has passed and there's been no repair, with 3 exactly when a test is waiting, with 4 exactly when there's been a repair and no test is waiting or finding open, and otherwise with 1.
 

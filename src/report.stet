@@ -46,7 +46,7 @@ fn add_shorts(edit sections: List<Text>, job: Job) {
     text == (old sections)[section] + short_lines(job, section)
   }
 
-  shorts = findings.shorts(job)
+  shorts = findings.distinct_shorts(job)
   spec positions = shorts.map(short => Int(short.at))
   for done, short in shorts {
     invariant sections.size == (old sections).size and every section, text in sections {
@@ -126,7 +126,7 @@ spec fn heading_of(job: Job, section: Int) -> [u8] {
 
 spec fn short_lines(job: Job, section: Int) -> [u8] {
   range_list(0, job.entries.size)
-    .filter(at => findings.is_failed_pair(job, at))
+    .filter(at => findings.is_first_of_pair(job, at))
     .flat_map(at => listed(job, section, at, short_line(job, at)))
 }
 
@@ -159,11 +159,8 @@ spec fn nets_of(job: Job, at: Int) -> [u8] {
 
 spec fn summary_of(job: Job) -> [u8] {
   done = job.entries.count(entry => entry.status is not :waiting)
-  shorts = range_list(0, job.entries.size)
-    .filter(at => findings.is_failed_pair(job, at))
-    .count(at => not findings.is_closed(job, at, job.repairs.size))
   progress = decimal_with_commas(done) + " of " + counted(job.entries.size, "test") + " done"
-  found = counted(shorts, "short") + " found"
+  found = counted(findings.open_pair_count(job), "short") + " found"
   repairs = if job.repairs.is_empty() { "" } else { ", " + counted(job.repairs.size, "repair") }
   job.board.bytes + ": " + verdict_word(job) + ", " + progress + ", " + found + repairs
 }

@@ -68,11 +68,13 @@ fn Model.is_finding(self, planned: ModelTest) -> Bool {
 
 // The lines for the findings that this repair closed, or with none, for the open ones.
 fn Model.findings(self, closed_by: Int?) -> List<Text> {
-  var shorts = List<Text>(), unexplained = List<Text>()
+  var shorts = List<Text>(), unexplained = List<Text>(), listed = List<ModelTest>()
   for at, planned in @tests {
     if not @is_finding(planned) or planned.closed_by != closed_by { continue }
     nets = "{planned.net} to {planned.group.join(" ")}"
     if planned.group.size == 1 {
+      if listed.any(earlier => earlier.has_pair(planned.net, planned.group[0])) { continue }
+      listed.push(planned)
       shorts.push("short: {nets} (test {at + 1})\n")
     } else {
       unexplained.push("unexplained: {nets} (test {at + 1} failed, but both halves passed)\n")
@@ -260,28 +262,46 @@ test "repairs while tests are waiting agree with a plain model" (
   expect full(job) == model.report()
 }
 
-test "a short that waits through a repair of its net is open, and its retest finds it too" {
+test "a short that waits through a repair of its net is open, and is listed once" {
   var job = star_job(1)
   job.repair(Set.of([2]))
   run_tests(edit job, [2])
   expect full(job) == """
     repair 1: B (1 test)
     short: GND to B (test 2)
-    short: B to GND (test 6)
-    SN1: faulty, 6 of 6 tests done, 2 shorts found, 1 repair
+    SN1: faulty, 6 of 6 tests done, 1 short found, 1 repair
 
     """
 }
 
-test "a short in a waiting group is found by its halves, and by the repair's test too" {
+test "a short in a waiting group is listed by the repair's test, which is before its halves" {
   var job = star_job(2)
   job.repair(Set.of([2]))
   run_tests(edit job, [2])
   expect full(job) == """
     repair 1: B (1 test)
     short: B to GND (test 4)
-    short: GND to B (test 6)
-    SN1: faulty, 6 of 6 tests done, 2 shorts found, 1 repair
+    SN1: faulty, 6 of 6 tests done, 1 short found, 1 repair
+
+    """
+}
+
+test "a pair is listed once under each repair that closed it, and once if it's open again" {
+  var job = star_job(1)
+  job.repair(Set.of([2]))
+  run_tests(edit job, [2])
+  job.repair(Set.of([2]))
+  run_tests(edit job, [2])
+  job.repair(Set.of([2]))
+  run_tests(edit job, [2])
+  expect full(job) == """
+    repair 1: B (1 test)
+    repair 2: B (1 test)
+    was short: GND to B (test 2)
+    repair 3: B (1 test)
+    was short: B to GND (test 7)
+    short: B to GND (test 8)
+    SN1: faulty, 8 of 8 tests done, 1 short found, 3 repairs
 
     """
 }

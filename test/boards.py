@@ -103,7 +103,8 @@ def check_early_repair(job, rows, max_group, neighbours, shorted):
     run_tests(job, waiting_tests(job), max_group, made)
     lines = [line.split() for line in run("report", job, exit_code=1).splitlines()]
     late = {pairs_of(row)[0] for row in rows if len(pairs_of(row)) == 1} & shorted
-    assert {frozenset((line[1], line[3])) for line in lines if line[0] == "short:"} == made | late, (job, lines)
+    reported = Counter(frozenset((line[1], line[3])) for line in lines if line[0] == "short:")
+    assert reported == Counter(made | late), (job, lines)
 
 
 def check_crashing_index(job, clearance, max_group, neighbours, crash_after):
