@@ -94,6 +94,12 @@ pub spec fn Job.keeps(self, was: Job) -> Bool {
     }
 }
 
+// So a job keeps what it had through any number of commands.
+pub proof fn keeping_lasts(first: Job, second: Job, third: Job) {
+  require second.keeps(first) and third.keeps(second)
+  claim third.keeps(first)
+}
+
 // Whether each repair was followed by a test of every earlier pair that has one of its nets. A job
 // with no repair has this, and each method keeps it. It would be too slow to test as a job is read.
 pub spec fn Job.has_all_retests(self) -> Bool {

@@ -466,3 +466,31 @@ test "a short that fails a waiting test and a repair's test is counted once" wit
     }
   })
 }
+
+test "reruns and a late result around a repair leave one open short" with scenarios {
+  with_groups_of_two(() => {
+    expect run_command("record job passes").stdout
+      == "SN1: clean, 4 of 4 tests done, 0 shorts found\n"
+    write_file("b", "{header}SN1,4,D1,D0 D2,fail\n")
+    expect run_command("record job b passes") == CommandResult {
+      stdout: "SN1: unfinished, 4 of 6 tests done, 0 shorts found\n",
+      stderr: "shorts: b: line 2: {pass_replaced}\nshorts: passes: line 5: {pass_skipped}\n",
+    }
+
+    expect run_command("repair job --now D2").stdout
+      == "SN1: repair 1, planned 1 test for 2 pairs of nets\n"
+    write_file("c", "{header}SN1,5,D1,D0,pass\nSN1,7,D2,GND D1,pass\nSN1,6,D1,D2,fail\n")
+    expect run_command("record job c")
+      == CommandResult { stdout: "SN1: faulty, 7 of 7 tests done, 1 short found, 1 repair\n" }
+
+    write_file("d", "{header}SN1,7,D2,GND D1,fail\n")
+    write_file("e", "{header}SN1,8,D2,GND,pass\nSN1,9,D2,D1,fail\n")
+    summary = "SN1: faulty, 9 of 9 tests done, 1 short found, 1 repair\n"
+    expect run_command("record job d e")
+      == CommandResult { stdout: summary, stderr: "shorts: d: line 2: {pass_replaced}\n" }
+    expect run_command("report job") == CommandResult {
+      exit_code: 1,
+      stdout: "repair 1: D2 (1 test)\nshort: D1 to D2 (test 6)\n{summary}",
+    }
+  })
+}
