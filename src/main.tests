@@ -494,3 +494,50 @@ test "reruns and a late result around a repair leave one open short" with scenar
     }
   })
 }
+
+test "a board with odd names goes through every command" with scenarios {
+  with_tool(() => {
+    write_file("nets", "GND\n-5V\nA,B\nD\"0\nFAR\nUNDER\n")
+    expect run_command(
+      "plan job --board SN7 --nets nets --geometry testdata/odd_names.geo --clearance 200 --max-group 2"
+    ) == CommandResult { stdout: "SN7: planned 3 tests for 4 pairs of nets\n" }
+    expect run_command("tests job") == CommandResult {
+      stdout: header + "SN7,1,GND,\"-5V A,B\",\nSN7,2,GND,\"D\"\"0\",\nSN7,3,\"D\"\"0\",UNDER,\n",
+    }
+
+    write_file(
+      "reordered",
+      "result,ohms,group,net,test,board\r\n"
+        + ",,UNDER,\"D\"\"0\",3,SN7\r\n"
+        + "fail,3,\"-5V A,B\",GND,1,SN7\r\n"
+        + "pass,1e9,\"D\"\"0\",GND,2,SN7\r\n",
+    )
+    write_file("stray", "{header}SN8,3,\"D\"\"0\",UNDER,pass\n")
+    expect run_command("record job reordered stray")
+      == refused("stray: line 2: this result is for another board")
+    expect run_command("report job") == CommandResult {
+      exit_code: 3,
+      stdout: "SN7: unfinished, 0 of 3 tests done, 0 shorts found\n",
+    }
+
+    expect run_command("record job reordered")
+      == CommandResult { stdout: "SN7: unfinished, 2 of 5 tests done, 0 shorts found\n" }
+    expect run_command("repair job --now -- -5V")
+      == CommandResult { stdout: "SN7: repair 1, planned 1 test for 1 pair of nets\n" }
+
+    // The repair named only one net of the group that failed, so that finding stays open.
+    write_file(
+      "rest",
+      "{header}SN7,3,\"D\"\"0\",UNDER,pass\n"
+        + "SN7,4,GND,-5V,pass\nSN7,5,GND,\"A,B\",pass\nSN7,6,-5V,GND,pass\n",
+    )
+    summary = "SN7: faulty, 6 of 6 tests done, 0 shorts found, 1 repair\n"
+    expect run_command("record job rest") == CommandResult { stdout: summary }
+    expect run_command("report job") == CommandResult {
+      exit_code: 1,
+      stdout: "repair 1: -5V (1 test)\n"
+        + "unexplained: GND to -5V A,B (test 1 failed, but both halves passed)\n"
+        + summary,
+    }
+  })
+}
