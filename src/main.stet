@@ -5,7 +5,6 @@ import glue
 import grants
 import io
 import system
-import ./findings
 import ./groups { MaxGroup }
 import ./job_file
 import ./jobs { Entry, Job }
@@ -15,6 +14,7 @@ import ./repairs
 import ./report
 import ./sheets
 import ./survey
+import ./verdicts
 
 // Plans grouped tests for shorts on a bare board, and narrows each failure down to a pair of nets.
 type Command =
@@ -247,13 +247,13 @@ fn print_report(file: cli.File) -> u8 {
       and (result == 0)
         == (job.repairs.is_empty() and job.entries.all(entry => entry.status is :passed))
       and (result == 3) == job.entries.any(entry => entry.status is :waiting)
-      and (result == 4) == findings.is_repaired(job)
+      and (result == 4) == verdicts.is_repaired(job)
       and result is 0 | 1 | 3 | 4
   }
 
   job = load_job(file)
   io.write_stdout(report.full(job))
-  report.exit_code(findings.verdict(job))
+  report.exit_code(verdicts.verdict(job))
 }
 
 // Returns the exit code.

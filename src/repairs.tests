@@ -1,4 +1,5 @@
 import ./helpers { run_tests, star_job }
+import ./verdicts
 
 test "any nets may be named, in any order, and a repeat counts once" {
   var job = star_job(1)
@@ -65,10 +66,10 @@ test "a pass from before a repair can't hide a short that the repair made" {
   var job = star_job(3)
   record(edit job, ["B"], now: true)
   for at in 0..2 { job.record(at, :pass) }
-  expect findings.verdict(job) == :unfinished
+  expect verdicts.verdict(job) == :unfinished
 
   run_tests(edit job, [2])
-  expect findings.verdict(job) == :faulty
+  expect verdicts.verdict(job) == :faulty
 }
 
 test "one repair's waiting test doesn't stand in for the next one's" {

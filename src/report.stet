@@ -1,7 +1,10 @@
 // Puts a job's findings into words.
-import ./findings { Verdict }
+import ./closing
+import ./findings
 import ./jobs { Job }
 import ./sheets { name_of, names_of }
+import ./shorts
+import ./verdicts { Verdict }
 
 // 2 is for input that's refused.
 pub table exit_code(verdict: Verdict) -> u8 {
@@ -16,8 +19,8 @@ pub fn summary(job: Job) -> Text {
 
   done = job.entries.count(entry => entry.status is not :waiting)
   progress = "{done.with_commas()} of {job.entries.size.with_noun("test", "tests")} done"
-  found = "{findings.open_shorts(job).size.with_noun("short", "shorts")} found"
-  line = "{job.board}: {findings.verdict(job).name}, {progress}, {found}"
+  found = "{shorts.open_shorts(job).size.with_noun("short", "shorts")} found"
+  line = "{job.board}: {verdicts.verdict(job).name}, {progress}, {found}"
   if job.repairs.is_empty() { return line }
   "{line}, {job.repairs.size.with_noun("repair", "repairs")}"
 }
@@ -46,9 +49,9 @@ fn add_shorts(edit sections: List<Text>, job: Job) {
     text == (old sections)[section] + short_lines(job, section)
   }
 
-  shorts = findings.distinct_shorts(job)
-  spec positions = shorts.map(short => Int(short.at))
-  for done, short in shorts {
+  found = shorts.distinct_shorts(job)
+  spec positions = found.map(short => Int(short.at))
+  for done, short in found {
     invariant sections.size == (old sections).size and every section, text in sections {
       text
         == (old sections)[section]
@@ -100,7 +103,7 @@ fn add_finding(edit sections: List<Text>, job: Job, at: Size, line: Str) {
     text == (old sections)[section] + listed(job, section, at, line)
   }
 
-  if findings.closing_repair(job, at) is some(closer) {
+  if closing.closing_repair(job, at) is some(closer) {
     sections[closer].add("was {line}")
   } else {
     sections[job.repairs.size].add(line)
@@ -126,7 +129,7 @@ spec fn heading_of(job: Job, section: Int) -> [u8] {
 
 spec fn short_lines(job: Job, section: Int) -> [u8] {
   range_list(0, job.entries.size)
-    .filter(at => findings.is_first_of_pair(job, at))
+    .filter(at => shorts.is_first_of_pair(job, at))
     .flat_map(at => listed(job, section, at, short_line(job, at)))
 }
 
@@ -138,9 +141,9 @@ spec fn unexplained_lines(job: Job, section: Int) -> [u8] {
 
 // What this section shows of `line`, which is about the finding of the test at `at`.
 spec fn listed(job: Job, section: Int, at: Int, line: [u8]) -> [u8] {
-  if findings.is_closed(job, at, section) { return "" }
+  if closing.is_closed(job, at, section) { return "" }
   if section == job.repairs.size { return line }
-  if findings.is_closed(job, at, section + 1) { "was " + line } else { "" }
+  if closing.is_closed(job, at, section + 1) { "was " + line } else { "" }
 }
 
 spec fn short_line(job: Job, at: Int) -> [u8] {
@@ -160,7 +163,7 @@ spec fn nets_of(job: Job, at: Int) -> [u8] {
 spec fn summary_of(job: Job) -> [u8] {
   done = job.entries.count(entry => entry.status is not :waiting)
   progress = decimal_with_commas(done) + " of " + counted(job.entries.size, "test") + " done"
-  found = counted(findings.open_pair_count(job), "short") + " found"
+  found = counted(shorts.open_pair_count(job), "short") + " found"
   repairs = if job.repairs.is_empty() { "" } else { ", " + counted(job.repairs.size, "repair") }
   job.board.bytes + ": " + verdict_word(job) + ", " + progress + ", " + found + repairs
 }
@@ -168,7 +171,7 @@ spec fn summary_of(job: Job) -> [u8] {
 spec fn verdict_word(job: Job) -> [u8] {
   if job.entries.any(entry => entry.status is :waiting) { return "unfinished" }
   if not job.repairs.is_empty() {
-    return if findings.is_repaired(job) { "repaired" } else { "faulty" }
+    return if verdicts.is_repaired(job) { "repaired" } else { "faulty" }
   }
 
   if job.entries.all(entry => entry.status is :passed) { "clean" } else { "faulty" }
