@@ -10,40 +10,57 @@ pub fn closing_repair(job: Job, at: Size) -> Size? {
     is_closed(job, at, count) == (result is some(closer) and closer < count)
   }
 
-  failed = job.entries[at].test
-  var whole_group: Size = 0
-  for done, member in failed.group {
+  by_group = whole_group_repair(job, at)
+  by_net = next_repair(job, job.entries[at].test.net, at) else return by_group
+  min(by_net, by_group else by_net)
+}
+
+// The position of the repair by which every net in the failed test's group had been named, or none
+// if one of them is still to be.
+fn whole_group_repair(job: Job, at: Size) -> Size? {
+  require at < job.entries.size
+  claim if result is some(position) { position < job.repairs.size }
+  claim every count in 0..=job.repairs.size {
+    (result is some(position) and position < count)
+      == every member in job.entries[at].test.group { is_named_since(job, member, at, count) }
+  }
+
+  group = job.entries[at].test.group
+  var latest: Size = 0
+  for done, member in group {
+    invariant if done == 0 { latest == 0 } else { latest < job.repairs.size }
     invariant every count in 0..=job.repairs.size {
       if done > 0 {
-        (whole_group < count)
-          == every named in failed.group[..done] { is_named_since(job, named, at, count) }
+        (latest < count) == every named in group[..done] { is_named_since(job, named, at, count) }
       }
     }
 
-    invariant done > 0 or whole_group == 0
-
-    whole_group = max(whole_group, next_repair(job, member, at))
+    latest = max(latest, try next_repair(job, member, at))
   }
 
-  closer = min(next_repair(job, failed.net, at), whole_group)
-  if closer < job.repairs.size { closer } else { none }
+  latest
 }
 
-// The position of the first repair that named `net` after the failure of the test at `at`. If
-// there's none, it's the position that the next repair will get.
-fn next_repair(job: Job, net: Net, at: Size) -> Size {
+// The position of the first repair that named `net` after the failure of the test at `at`, or none
+// if there hasn't been one.
+fn next_repair(job: Job, net: Net, at: Size) -> Size? {
   require at < job.entries.size
-  claim result <= job.repairs.size
+  claim if result is some(position) { position < job.repairs.size }
   claim every count in 0..=job.repairs.size {
-    is_named_since(job, net, at, count) == (result < count)
+    is_named_since(job, net, at, count) == (result is some(position) and position < count)
   }
 
   for position in job.entries[at].repairs_before_failure..job.repairs.size {
     repair = job.repairs[position]
-    if at < repair.first_test and repair.nets.has(net) { return position }
+
+    // This only happens in older jobs. Their failures have no date, so `repairs_before_failure` is
+    // 0, and the best that can be done is to skip the repairs from before the test was planned.
+    if repair.first_test <= at { continue }
+
+    if repair.nets.has(net) { return position }
   }
 
-  job.repairs.size
+  none
 }
 
 // Whether the first `count` repairs have closed the finding of the test at `at`.

@@ -1,6 +1,6 @@
 import ./groups { Net }
 import ./helpers { star_job }
-import ./shorts { Short, distinct_shorts }
+import ./shorts { Short, listed_in_report }
 import ./verdicts { verdict }
 
 test "a short isn't inferred from the other half passing" {
@@ -8,10 +8,10 @@ test "a short isn't inferred from the other half passing" {
   job.record(0, :pass)
   job.record(1, :fail)
   job.record(2, :pass)
-  expect failed_pairs(job).is_empty() and distinct_shorts(job).is_empty()
+  expect failed_pairs(job).is_empty() and listed_in_report(job).is_empty()
   expect unexplained(job).is_empty() and verdict(job) == :unfinished
   job.record(3, :fail)
-  expect failed_pairs(job) == [3] and distinct_shorts(job) == [Short { at: 3, net: 0, other: 5 }]
+  expect failed_pairs(job) == [3] and listed_in_report(job) == [Short { at: 3, net: 0, other: 5 }]
   expect unexplained(job).is_empty() and verdict(job) == :faulty
 }
 
@@ -20,7 +20,7 @@ test "a group that fails while both halves pass is unexplained" {
   job.record(0, :fail)
   job.record(1, :pass)
   job.record(2, :pass)
-  expect failed_pairs(job).is_empty() and distinct_shorts(job).is_empty()
+  expect failed_pairs(job).is_empty() and listed_in_report(job).is_empty()
   expect unexplained(job) == [0] and verdict(job) == :faulty
 }
 
@@ -37,7 +37,7 @@ test "every combination of shorts is pinned down exactly" {
   }
 
   expect failed_pairs(job).size == shorted.size
-  expect distinct_shorts(job).map(short => short.other).sorted() == shorted
+  expect listed_in_report(job).map(short => short.other).sorted() == shorted
   expect unexplained(job).is_empty()
   expect verdict(job) == if shorted.is_empty() { :clean } else { :faulty }
 }

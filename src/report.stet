@@ -19,7 +19,7 @@ pub fn summary(job: Job) -> Text {
 
   done = job.entries.count(entry => entry.status is not :waiting)
   progress = "{done.with_commas()} of {job.entries.size.with_noun("test", "tests")} done"
-  found = "{shorts.open_shorts(job).size.with_noun("short", "shorts")} found"
+  found = "{shorts.counted_in_summary(job).size.with_noun("short", "shorts")} found"
   line = "{job.board}: {verdicts.verdict(job).name}, {progress}, {found}"
   if job.repairs.is_empty() { return line }
   "{line}, {job.repairs.size.with_noun("repair", "repairs")}"
@@ -49,7 +49,7 @@ fn add_shorts(edit sections: List<Text>, job: Job) {
     text == (old sections)[section] + short_lines(job, section)
   }
 
-  found = shorts.distinct_shorts(job)
+  found = shorts.listed_in_report(job)
   spec positions = found.map(short => Int(short.at))
   for done, short in found {
     invariant sections.size == (old sections).size and every section, text in sections {

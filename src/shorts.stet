@@ -7,8 +7,13 @@ import ./jobs { Job }
 // A pair of nets that are shorted, and the position of the test that showed it.
 pub data Short { at: Size, net: Net, other: Net }
 
-// Has a pair once among the open shorts, and once among those that each repair closed.
-pub fn distinct_shorts(job: Job) -> List<Short> {
+// Two failed tests of single pairs show the same short if they have the same nets, whichever was
+// driven, and either one repair closed both or both are open.
+data ShortKey { low: Net, high: Net, closed_by: Size? }
+
+// The shorts that get a line in the report. A pair is there once among the open shorts, and once
+// among those that each repair closed.
+pub fn listed_in_report(job: Job) -> List<Short> {
   // A pair is only reported when a test of exactly that pair failed.
   claim every short in result { is_shown_by_its_test(job, short) }
   claim result.map(short => Int(short.at))
@@ -25,7 +30,7 @@ pub fn distinct_shorts(job: Job) -> List<Short> {
     }
   }
 
-  var found = List<Short>(), seen = Set<(Int, Int, Int)>()
+  var found = List<Short>(), seen = Set<ShortKey>()
   for at, entry in job.entries {
     invariant every short in found {
       short.at < at and is_shown_by_its_test(job, short) and seen.has(key_of(job, short.at))
@@ -43,8 +48,8 @@ pub fn distinct_shorts(job: Job) -> List<Short> {
 
     if entry.status is not :failed_pair { continue }
     (net, other) = (entry.test.net, entry.test.group[0])
-    key: (Int, Int, Int) =
-      (min(net, other), max(net, other), closing.closing_repair(job, at) else job.repairs.size)
+    closed_by = closing.closing_repair(job, at)
+    key = ShortKey { low: min(net, other), high: max(net, other), closed_by }
     prove key == key_of(job, at)
     prove seen.has(key) == not is_first_of_pair(job, at)
     if not seen.has(key) {
@@ -63,24 +68,26 @@ pub spec fn is_first_of_pair(job: Job, at: Int) -> Bool {
   }
 }
 
-// What makes two failed tests of single pairs the same short: their nets, whichever was driven, and
-// how many repairs they stayed open through.
-spec fn key_of(job: Job, at: Int) -> (Int, Int, Int) {
-  entry = job.entries.get(at) else return (0, 0, 0)
-  other = entry.test.group[0]
-  (min(entry.test.net, other), max(entry.test.net, other), repairs_left_open(job, at))
+spec fn key_of(job: Job, at: Int) -> ShortKey {
+  entry = job.entries.get(at) else return ShortKey { low: 0, high: 0, closed_by: none }
+  (net, other) = (entry.test.net, entry.test.group[0])
+  ShortKey { low: min(net, other), high: max(net, other), closed_by: closer_of(job, at) }
 }
 
-spec fn repairs_left_open(job: Job, at: Int) -> Int {
-  claim 0 <= result <= job.repairs.size and (result == 0 or not closing.is_closed(job, at, result))
-  claim result == job.repairs.size or closing.is_closed(job, at, result + 1)
+spec fn closer_of(job: Job, at: Int) -> Size? {
+  claim if result is some(closer) {
+    closer < job.repairs.size
+      and closing.is_closed(job, at, closer + 1)
+      and (closer == 0 or not closing.is_closed(job, at, closer))
+  } else {
+    job.repairs.is_empty() or not closing.is_closed(job, at, job.repairs.size)
+  }
 
   range_list(0, job.repairs.size).find_where(position => closing.is_closed(job, at, position + 1))
-    else job.repairs.size
 }
 
-// The shorts that no repair has closed.
-pub fn open_shorts(job: Job) -> List<Short> {
+// The listed shorts that no repair has closed, which are the ones that a summary counts.
+pub fn counted_in_summary(job: Job) -> List<Short> {
   // No pair is counted twice, whichever of its nets was driven.
   claim every place, short in result {
     every earlier in result[..place] { not short.is_between(earlier.net, earlier.other) }
@@ -99,17 +106,17 @@ pub fn open_shorts(job: Job) -> List<Short> {
     }
   }
 
-  distinct = distinct_shorts(job)
-  spec positions = distinct.map(short => Int(short.at))
+  listed = listed_in_report(job)
+  spec positions = listed.map(short => Int(short.at))
   var open = List<Short>()
-  for done, short in distinct {
+  for done, short in listed {
     invariant open.size
       == positions[..done].count(at => not closing.is_closed(job, at, job.repairs.size))
     invariant every kept in open {
-      distinct[..done].has(kept) and findings.is_open_finding(job, kept.at)
+      listed[..done].has(kept) and findings.is_open_finding(job, kept.at)
     }
 
-    invariant every seen in distinct[..done] {
+    invariant every seen in listed[..done] {
       if findings.is_open_finding(job, seen.at) { open.has(seen) }
     }
 
@@ -145,7 +152,7 @@ pub proof fn short_is_found(job: Job, at: Size, a: Net, b: Net) {
     if entry.test.covers(a, b) { entry.status is not :passed }
   }
 
-  claim any short in distinct_shorts(job) {
+  claim any short in listed_in_report(job) {
     (short.net == a and short.other == b) or (short.net == b and short.other == a)
   }
 
