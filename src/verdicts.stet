@@ -7,7 +7,10 @@ pub type Verdict = unfinished | clean | faulty | repaired
 
 pub fn verdict(job: Job) -> Verdict {
   claim (result is :clean)
-    == (job.repairs.is_empty() and every entry in job.entries { entry.status is :passed })
+      == (job.repairs.is_empty() and every entry in job.entries { entry.status is :passed }) by {
+    failure_leaves_a_finding(job)
+  }
+
   claim (result is :unfinished) == any entry in job.entries { entry.status is :waiting }
   claim (result is :repaired) == is_repaired(job)
 
@@ -17,17 +20,23 @@ pub fn verdict(job: Job) -> Verdict {
   }
 
   if job.entries.any(entry => entry.status is :waiting) { return :unfinished }
-  if job.repairs.is_empty() {
-    return if job.entries.all(entry => entry.status is :passed) { :clean } else { :faulty }
-  }
-
-  if findings.open_findings(job).is_empty() { :repaired } else { :faulty }
+  if findings.is_any_open(job) { return :faulty }
+  if job.repairs.is_empty() { :clean } else { :repaired }
 }
 
 // Whether the board has had a repair, no test is waiting and no finding is open.
 pub spec fn is_repaired(job: Job) -> Bool {
   not job.repairs.is_empty() and every at, entry in job.entries {
     entry.status is not :waiting and not findings.is_open_finding(job, at)
+  }
+}
+
+// Once every test is done, the last one that failed is a finding. Any halves that it has come after
+// it, so they passed.
+proof fn failure_leaves_a_finding(job: Job) {
+  claim if every entry in job.entries { entry.status is not :waiting }
+      and job.entries.find_last_where(entry => entry.status is not :passed) is some(last) {
+    findings.is_failed_pair(job, last) or findings.is_unexplained(job, last)
   }
 }
 
