@@ -1,0 +1,65 @@
+// What every command does with a job that is damaged, or that an earlier build saved.
+import server/scenarios { CommandResult, read_file_bytes, run_command, write_file }
+import ../main { header, plan_command, refused, with_job, with_tool }
+
+const unchecked_job: [u8] = embed "../../testdata/unchecked.job"
+const undated_job: [u8] = embed "../../testdata/undated.job"
+const job_with_no_tests: [u8] = embed "../../testdata/no_tests.job"
+
+test "a damaged job is refused by every command, and left as it is" with scenarios {
+  command = each("tests job", "record job passes", "repair job D2", "report job")
+  with_job(() => {
+    // One flipped bit turns test 1's group from +5V CLK D0 D1 into +5V D0 D0 D1.
+    var damaged = read_file_bytes("job") else panic("there's no job")
+    at = damaged.find_bytes([1, 2, 3, 4]) else panic("the first group is missing")
+    damaged[at + 1] ^= 1
+    write_file("job", damaged)
+    expect run_command(command) == refused("job: this isn't a job file, or it's damaged")
+    expect read_file_bytes("job") == damaged
+  })
+}
+
+test "a job with no checksum is refused by every command, and left as it is" with scenarios {
+  command = each("tests job", "record job passes", "repair job D2", "report job")
+  with_job(() => {
+    // With its one flipped bit, test 2 is of GND against D1, and GND to D2 is never tested.
+    var damaged = copy unchecked_job
+    at = damaged.find_bytes([0x41, 5]) else panic("the second group is missing")
+    damaged[at + 1] ^= 1
+    saved = each(damaged[..], unchecked_job)
+    write_file("job", saved)
+    expect run_command(command) == refused("job: this isn't a job file, or it's damaged")
+    expect read_file_bytes("job") == saved
+  })
+}
+
+test "an earlier build's failures close as they did, and its waiting tests' don't" with scenarios {
+  with_tool(() => {
+    // Tests 1 and 3 failed after `repair --now GND`, and test 2 is still waiting.
+    write_file("job", undated_job)
+    history = "repair 1: GND (3 tests)\nwas short: GND to D2 (test 3)\n"
+      + "was unexplained: GND to +5V CLK (test 1 failed, but both halves passed)\n"
+    expect run_command("report job").stdout
+      == "{history}SN1: unfinished, 8 of 9 tests done, 0 shorts found, 1 repair\n"
+
+    write_file(
+      "a",
+      "{header}SN1,3,GND,D2,fail\nSN1,2,GND,D0 D1,fail\nSN1,10,GND,D0,pass\nSN1,11,GND,D1,pass\n",
+    )
+    expect run_command("record job a").exit_code == 0
+    expect run_command("report job") == CommandResult {
+      exit_code: 1,
+      stdout: "{history}unexplained: GND to D0 D1 (test 2 failed, but both halves passed)\n"
+        + "SN1: faulty, 11 of 11 tests done, 0 shorts found, 1 repair\n",
+    }
+  })
+}
+
+test "an earlier build's job with no tests is still read" with scenarios {
+  with_tool(() => {
+    write_file("job", job_with_no_tests)
+    expect run_command("report job")
+      == CommandResult { stdout: "SN1: clean, 0 of 0 tests done, 0 shorts found\n" }
+    expect run_command(plan_command(clearance: 8)) == refused("job: this job already exists")
+  })
+}
