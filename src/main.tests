@@ -20,34 +20,59 @@ pub fn refused(message: Str) -> CommandResult {
   CommandResult { exit_code: 2, stderr: "shorts: {message}\n" }
 }
 
-// Runs `scene` once the board has been planned.
-pub fn with_job(scene: fn()) {
+// The sample board's first tests in groups of up to four, and of up to two. Each is written as its
+// number, net and group.
+pub const in_fours: List<Text> = ["1,GND,+5V CLK D0 D1", "2,GND,D2", "3,D1,D0 D2"]
+pub const in_twos: List<Text> = ["1,GND,+5V CLK", "2,GND,D0 D1", "3,GND,D2", "4,D1,D0 D2"]
+
+// The halves of test 3 of `in_fours`.
+pub const third_halves: List<Text> = ["4,D1,D0", "5,D1,D2"]
+
+pub fn numbered(tests: [Text], numbers: [Int]) -> List<Text> {
+  numbers.map(number => tests[number - 1])
+}
+
+// What `tests` prints while just these are waiting.
+pub fn sheet(tests: [Text]) -> Text { header + tests.map(planned => "SN1,{planned},\n").join("") }
+
+// Writes a row for each test, in this order. It passes unless its number is in `failing`.
+pub fn write_results(file: Str, tests: [Text], failing: [Int] = []) {
+  var results: Text = header
+  for planned in tests {
+    has_failed = failing.any(number => planned.starts_with("{number},"))
+    results.add("SN1,{planned},{if has_failed { "fail" } else { "pass" }}\n")
+  }
+
+  write_file(file, results)
+}
+
+// Runs `scene` once the board has been planned as `in_fours`, with some results ready to record.
+pub fn with_groups_of_four(scene: fn()) {
   with_tool(() => {
-    expect run_command(plan_command()).exit_code == 0
-    write_file("first", "{header}SN1,1,GND,+5V CLK D0 D1,pass\nSN1,2,GND,D2,pass\n")
-    write_file("passes", "{header}SN1,3,D1,D0 D2,pass\n")
-    write_file("fails", "{header}SN1,3,D1,D0 D2,fail\n")
+    expect run_command(plan_command())
+      == CommandResult { stdout: "SN1: planned 3 tests for 7 pairs of nets\n" }
+    write_results("first_two_pass", numbered(in_fours, [1, 2]))
+    write_results("third_passes", numbered(in_fours, [3]))
+    write_results("third_fails", numbered(in_fours, [3]), failing: [3])
+    write_results("half_fails", third_halves, failing: [5])
     scene()
   })
 }
 
-// Runs `scene` once D1 has been found shorted to D2.
+// The same, once D1 has been found shorted to D2.
 pub fn with_short(scene: fn()) {
-  with_job(() => {
-    write_file("retests", "{header}SN1,4,D1,D0,pass\nSN1,5,D1,D2,fail\n")
-    expect run_command("record job first fails retests").exit_code == 0
+  with_groups_of_four(() => {
+    expect run_command("record job first_two_pass third_fails half_fails").exit_code == 0
     scene()
   })
 }
 
-// Runs `scene` once the board has been planned in groups of two.
+// Runs `scene` once the board has been planned as `in_twos`, with a clean board's results ready.
 pub fn with_groups_of_two(scene: fn()) {
   with_tool(() => {
-    expect run_command(plan_command(max_group: 2)).exit_code == 0
-    write_file(
-      "passes",
-      "{header}SN1,1,GND,+5V CLK,pass\nSN1,2,GND,D0 D1,pass\nSN1,3,GND,D2,pass\nSN1,4,D1,D0 D2,pass\n",
-    )
+    expect run_command(plan_command(max_group: 2))
+      == CommandResult { stdout: "SN1: planned 4 tests for 7 pairs of nets\n" }
+    write_results("all_pass", in_twos)
     scene()
   })
 }

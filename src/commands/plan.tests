@@ -2,15 +2,13 @@
 import server/scenarios {
   CommandResult, check_all_or_nothing, check_concurrent, read_file_bytes, run_command, write_file,
 }
-import ../main { header, plan_command, refused, with_tool }
+import ../main { in_fours, plan_command, refused, sheet, with_tool }
 
 test "a board is planned, and its tests are listed" with scenarios {
   with_tool(() => {
     expect run_command(plan_command())
       == CommandResult { stdout: "SN1: planned 3 tests for 7 pairs of nets\n" }
-    expect run_command("tests job") == CommandResult {
-      stdout: "{header}SN1,1,GND,+5V CLK D0 D1,\nSN1,2,GND,D2,\nSN1,3,D1,D0 D2,\n",
-    }
+    expect run_command("tests job") == CommandResult { stdout: sheet(in_fours) }
   })
 }
 

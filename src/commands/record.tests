@@ -2,30 +2,33 @@
 import server/scenarios {
   CommandResult, check_all_or_nothing, check_concurrent, run_command, write_file,
 }
-import ../main { header, pass_replaced, pass_skipped, refused, with_groups_of_two, with_job }
+import ../main {
+  header, in_twos, numbered, pass_replaced, pass_skipped, refused, sheet, with_groups_of_four,
+  with_groups_of_two, write_results,
+}
 
 test "if any result is refused, none is recorded" with scenarios {
-  with_job(() => {
+  with_groups_of_four(() => {
     before = run_command("tests job")
     write_file("odd", "{header}SN1,3,D1,D0 D2,maybe\n")
     write_file("stray", "{header}SN2,3,D1,D0 D2,pass\n")
-    expect run_command("record job first passes fails stray")
+    expect run_command("record job first_two_pass third_passes third_fails stray")
       == refused("stray: line 2: this result is for another board")
-    expect run_command("record job first odd")
+    expect run_command("record job first_two_pass odd")
       == refused("odd: result: must be one of the allowed values (pass, fail), on line 2")
     write_file("cut", "{header}SN1,3,D1,D0 D2,pass\nSN1,2,GND")
-    expect run_command("record job first cut").exit_code == 2
-    expect run_command("record job first lost") == refused("lost: no such file or folder")
-    expect run_command("record lost first") == refused("lost: no such file or folder")
-    expect run_command("record first job").exit_code == 2
+    expect run_command("record job first_two_pass cut").exit_code == 2
+    expect run_command("record job first_two_pass lost") == refused("lost: no such file or folder")
+    expect run_command("record lost first_two_pass") == refused("lost: no such file or folder")
+    expect run_command("record first_two_pass job").exit_code == 2
     expect run_command("tests job") == before
   })
 }
 
 test "a board isn't clean once a rerun has found a short" with scenarios {
   with_groups_of_two(() => {
-    write_file("rerun", "{header}SN1,3,GND,D2,fail\n")
-    expect run_command("record job passes").exit_code == 0
+    write_results("rerun", numbered(in_twos, [3]), failing: [3])
+    expect run_command("record job all_pass").exit_code == 0
     expect run_command("record job rerun") == CommandResult {
       stdout: "SN1: faulty, 4 of 4 tests done, 1 short found\n",
       stderr: "shorts: rerun: line 2: {pass_replaced}\n",
@@ -40,22 +43,24 @@ test "a board isn't clean once a rerun has found a short" with scenarios {
 
 test "each row with an opposite result is named, and a repeated failure isn't" with scenarios {
   with_groups_of_two(() => {
-    write_file("rerun", "{header}SN1,1,GND,+5V CLK,pass\nSN1,4,D1,D0 D2,fail\n")
-    expect run_command("record job passes rerun rerun passes") == CommandResult {
+    write_results("rerun", numbered(in_twos, [1, 4]), failing: [4])
+    expect run_command("record job all_pass rerun rerun all_pass") == CommandResult {
       stdout: "SN1: unfinished, 4 of 6 tests done, 0 shorts found\n",
-      stderr: "shorts: rerun: line 3: {pass_replaced}\nshorts: passes: line 5: {pass_skipped}\n",
+      stderr: "shorts: rerun: line 3: {pass_replaced}\nshorts: all_pass: line 5: {pass_skipped}\n",
     }
 
-    expect run_command("tests job").stdout == "{header}SN1,5,D1,D0,\nSN1,6,D1,D2,\n"
+    expect run_command("tests job").stdout == sheet(["5,D1,D0", "6,D1,D2"])
   })
 }
 
 test "whatever fails, all of the results are recorded or none" with scenarios {
-  with_job(() => check_all_or_nothing("record job first fails", reads: ["tests job"]))
+  with_groups_of_four(() => {
+    check_all_or_nothing("record job first_two_pass third_fails", reads: ["tests job"])
+  })
 }
 
 test "two commands at once act as if one ran after the other" with scenarios {
-  first = each("record job first", "record job fails")
-  second = each("record job passes", "record job fails", "report job")
-  with_job(() => check_concurrent(first, second, reads: ["tests job"]))
+  first = each("record job first_two_pass", "record job third_fails")
+  second = each("record job third_passes", "record job third_fails", "report job")
+  with_groups_of_four(() => check_concurrent(first, second, reads: ["tests job"]))
 }

@@ -1,35 +1,41 @@
 // What every command does with a job that is damaged, or that an earlier build saved.
 import server/scenarios { CommandResult, read_file_bytes, run_command, write_file }
-import ../main { header, plan_command, refused, with_job, with_tool }
+import ../main {
+  in_twos, numbered, plan_command, refused, with_groups_of_four, with_tool, write_results,
+}
 
 const unchecked_job: [u8] = embed "../../testdata/unchecked.job"
 const undated_job: [u8] = embed "../../testdata/undated.job"
 const job_with_no_tests: [u8] = embed "../../testdata/no_tests.job"
 
+fn expect_refused_as_damaged(saved: [u8]) {
+  command = each("tests job", "record job third_passes", "repair job D2", "report job")
+  write_file("job", saved)
+  expect run_command(command) == refused("job: this isn't a job file, or it's damaged")
+  expect read_file_bytes("job") == saved
+}
+
+// Flips the lowest bit of the second of `bytes`, where they first appear.
+fn with_bit_flipped(saved: [u8], bytes: [u8]) -> List<u8> {
+  at = saved.find_bytes(bytes) else panic("the job doesn't have those bytes")
+  var damaged = copy saved
+  damaged[at + 1] ^= 1
+  damaged
+}
+
 test "a damaged job is refused by every command, and left as it is" with scenarios {
-  command = each("tests job", "record job passes", "repair job D2", "report job")
-  with_job(() => {
+  with_groups_of_four(() => {
     // One flipped bit turns test 1's group from +5V CLK D0 D1 into +5V D0 D0 D1.
-    var damaged = read_file_bytes("job") else panic("there's no job")
-    at = damaged.find_bytes([1, 2, 3, 4]) else panic("the first group is missing")
-    damaged[at + 1] ^= 1
-    write_file("job", damaged)
-    expect run_command(command) == refused("job: this isn't a job file, or it's damaged")
-    expect read_file_bytes("job") == damaged
+    saved = read_file_bytes("job") else panic("there's no job")
+    expect_refused_as_damaged(with_bit_flipped(saved, [1, 2, 3, 4]))
   })
 }
 
 test "a job with no checksum is refused by every command, and left as it is" with scenarios {
-  command = each("tests job", "record job passes", "repair job D2", "report job")
-  with_job(() => {
+  with_groups_of_four(() => {
     // With its one flipped bit, test 2 is of GND against D1, and GND to D2 is never tested.
-    var damaged = copy unchecked_job
-    at = damaged.find_bytes([0x41, 5]) else panic("the second group is missing")
-    damaged[at + 1] ^= 1
-    saved = each(damaged[..], unchecked_job)
-    write_file("job", saved)
-    expect run_command(command) == refused("job: this isn't a job file, or it's damaged")
-    expect read_file_bytes("job") == saved
+    damaged = with_bit_flipped(unchecked_job, [0x41, 5])
+    expect_refused_as_damaged(each(damaged[..], unchecked_job))
   })
 }
 
@@ -42,10 +48,7 @@ test "an earlier build's failures close as they did, and its waiting tests' don'
     expect run_command("report job").stdout
       == "{history}SN1: unfinished, 8 of 9 tests done, 0 shorts found, 1 repair\n"
 
-    write_file(
-      "a",
-      "{header}SN1,3,GND,D2,fail\nSN1,2,GND,D0 D1,fail\nSN1,10,GND,D0,pass\nSN1,11,GND,D1,pass\n",
-    )
+    write_results("a", numbered(in_twos, [3, 2]) + ["10,GND,D0", "11,GND,D1"], failing: [3, 2])
     expect run_command("record job a").exit_code == 0
     expect run_command("report job") == CommandResult {
       exit_code: 1,
