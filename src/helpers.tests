@@ -1,11 +1,15 @@
 import ./groups { MaxGroup, Net }
 import ./jobs { Job }
 
-// A new job for a board on which GND lies near each of A to E.
-pub fn star_job(max_group: MaxGroup) -> Job {
-  var neighbours = List.filled(6, Set<Net>.of([0]))
-  neighbours[0] = Set<Net>.of([1, 2, 3, 4, 5])
-  Job.new("SN1", ["GND", "A", "B", "C", "D", "E"], neighbours, max_group)
+const a_to_e: List<Text> = ["A", "B", "C", "D", "E"]
+
+// A new job for a board on which GND lies near each of the `others`.
+pub fn star_job(max_group: MaxGroup, others: [Text] = a_to_e) -> Job {
+  var names: List<Text> = ["GND"]
+  names.extend(others)
+  var neighbours = List.filled(names.size, Set<Net>.of([0]))
+  neighbours[0] = Set.of(List.filled_by(others.size, at => Net(at + 1)))
+  Job.new("SN1", names, neighbours, max_group)
 }
 
 // Runs each waiting test and its halves, on a board where GND is shorted to each of `shorted`.
