@@ -2,7 +2,6 @@
 """Plays the tester for whole boards: random ones against a plain model, and then large ones."""
 import csv
 import io
-import os
 import random
 import shutil
 import subprocess
@@ -10,12 +9,28 @@ from collections import Counter
 from fractions import Fraction
 from itertools import combinations
 
+from planner import command, environment, plan_command
 
-def run(*arguments, exit_code=0, crash_after=""):
-    done = subprocess.run([os.environ["PROGRAM"], *map(str, arguments)], capture_output=True, text=True,
-                          env={**os.environ, "NINDEX_CRASH_AFTER": str(crash_after)})
-    assert done.returncode == exit_code, (arguments, done.returncode, done.stderr)
+
+def run_command(line, exit_code=0, crash_after=""):
+    done = subprocess.run(line, capture_output=True, text=True, env=environment(crash_after))
+    assert done.returncode == exit_code, (line, done.returncode, done.stderr)
     return done.stdout
+
+
+def run(*arguments, exit_code=0):
+    return run_command(command(*arguments), exit_code)
+
+
+def plan(job, shapes, clearance, max_group, crash_after=""):
+    """Writes the board's files and plans it. Returns its first tests."""
+    with open("nets", "w") as file:
+        file.writelines(net + "\n" for net in sorted({shape[1] for shape in shapes}))
+    with open("geometry", "w") as file:
+        file.writelines(" ".join(map(str, shape)) + "\n" for shape in shapes)
+        file.write("end\n")
+    run_command(plan_command(job, serial=job, clearance=clearance, max_group=max_group), crash_after=crash_after)
+    return waiting_tests(job)
 
 
 def waiting_tests(job):
@@ -24,6 +39,15 @@ def waiting_tests(job):
 
 def pairs_of(row):
     return [frozenset((row["net"], other)) for other in row["group"].split()]
+
+
+def pairs_in(rows):
+    return [pair for row in rows for pair in pairs_of(row)]
+
+
+def expect_once_each(job, pairs, expected):
+    """Checks that the list has just the pairs in the set, once each."""
+    assert len(pairs) == len(expected) and set(pairs) == expected, (job, len(pairs), set(pairs) ^ expected)
 
 
 def run_sheet(job, rows, max_group, shorted):
@@ -47,17 +71,8 @@ def run_tests(job, rows, max_group, shorted):
 def check_board(job, shapes, clearance, max_group, neighbours, shorted):
     """Checks that just the neighbours are tested, once each, and just the shorts are reported.
     Then repairs them."""
-    with open("nets", "w") as file:
-        file.writelines(net + "\n" for net in sorted({shape[1] for shape in shapes}))
-    with open("geometry", "w") as file:
-        file.writelines(" ".join(map(str, shape)) + "\n" for shape in shapes)
-        file.write("end\n")
-    run("plan", job, "--board", job, "--nets", "nets", "--geometry", "geometry",
-        "--clearance", clearance, "--max-group", max_group)
-
-    rows = waiting_tests(job)
-    planned = [pair for row in rows for pair in pairs_of(row)]
-    assert len(planned) == len(neighbours) and set(planned) == neighbours, (job, set(planned) ^ neighbours)
+    rows = plan(job, shapes, clearance, max_group)
+    expect_once_each(job, pairs_in(rows), neighbours)
     if shorted:
         shutil.copy(job, "early")
         check_early_repair("early", rows, max_group, neighbours, shorted)
@@ -65,7 +80,7 @@ def check_board(job, shapes, clearance, max_group, neighbours, shorted):
     run_tests(job, rows, max_group, shorted)
     lines = run("report", job, exit_code=1 if shorted else 0).splitlines()[:-1]
     reported = [frozenset((line.split()[1], line.split()[3])) for line in lines]
-    assert len(reported) == len(shorted) and set(reported) == shorted, (job, lines)
+    expect_once_each(job, reported, shorted)
     if shorted:
         check_repair(job, max_group, neighbours, shorted)
 
@@ -76,10 +91,9 @@ def check_repair(job, max_group, neighbours, shorted):
     expected = {pair for pair in neighbours if pair & nets}
     printed = run("repair", job)
     rows = waiting_tests(job)
-    planned = [pair for row in rows for pair in pairs_of(row)]
-    assert len(planned) == len(expected) and set(planned) == expected, (job, set(planned) ^ expected)
+    expect_once_each(job, pairs_in(rows), expected)
     assert printed.startswith(f"{job}: repair 1, planned {len(rows):,} test"), printed
-    assert f" for {len(planned):,} pair" in printed, printed
+    assert f" for {len(expected):,} pair" in printed, printed
 
     run_tests(job, rows, max_group, set())
     lines = run("report", job, exit_code=4).splitlines()[1:-1]
@@ -95,28 +109,25 @@ def check_early_repair(job, rows, max_group, neighbours, shorted):
     run("repair", job, "--now", *sorted(nets))
     waiting = waiting_tests(job)
     assert waiting[:len(rows)] == rows, job
-    planned = [pair for row in waiting[len(rows):] for pair in pairs_of(row)]
-    assert len(planned) == len(expected) and set(planned) == expected, (job, set(planned) ^ expected)
+    expect_once_each(job, pairs_in(waiting[len(rows):]), expected)
 
     made = {min(expected - shorted or shorted, key=sorted)}
     run_sheet(job, rows, max_group, shorted)
     run_tests(job, waiting_tests(job), max_group, made)
     lines = [line.split() for line in run("report", job, exit_code=1).splitlines()]
     late = {pairs_of(row)[0] for row in rows if len(pairs_of(row)) == 1} & shorted
-    reported = Counter(frozenset((line[1], line[3])) for line in lines if line[0] == "short:")
-    assert reported == Counter(made | late), (job, lines)
+    reported = [frozenset((line[1], line[3])) for line in lines if line[0] == "short:"]
+    expect_once_each(job, reported, made | late)
 
 
-def check_crashing_index(job, clearance, max_group, neighbours, crash_after):
-    """Plans the last board again. A net with too many neighbours crashes even a fresh index, so
-    such nets are tested against each other. The other pairs have to be just as before."""
-    run("plan", job, "--board", job, "--nets", "nets", "--geometry", "geometry",
-        "--clearance", clearance, "--max-group", max_group, crash_after=crash_after)
+def check_crashing_index(job, shapes, clearance, max_group, neighbours, crash_after):
+    """A net with too many neighbours crashes even a fresh index, so such nets are tested against
+    each other. The other pairs have to be just the neighbours."""
+    rows = plan(job, shapes, clearance, max_group, crash_after)
     counts = Counter(net for pair in neighbours for net in pair)
     dense = [net for net in counts if counts[net] > crash_after]
     expected = neighbours | set(map(frozenset, combinations(dense, 2)))
-    planned = [pair for row in waiting_tests(job) for pair in pairs_of(row)]
-    assert len(planned) == len(expected) and set(planned) == expected, (job, set(planned) ^ expected)
+    expect_once_each(job, pairs_in(rows), expected)
 
 
 # The model. A shape is the points within a radius of a convex outline. Two outlines are as far
@@ -168,7 +179,7 @@ def check_random_board(seed):
     shorted = {pair for pair in sorted(neighbours, key=sorted) if rng.random() < odds}
     check_board(f"random{seed}", shapes, clearance, rng.randint(1, 9), neighbours, shorted)
     if seed % 4 == 0:  # Each crash takes a while.
-        check_crashing_index(f"crashing{seed}", clearance, rng.randint(1, 9), neighbours, rng.randint(0, 8))
+        check_crashing_index(f"crashing{seed}", shapes, clearance, rng.randint(1, 9), neighbours, rng.randint(0, 8))
 
 
 def check_large_board(side):

@@ -2,12 +2,13 @@
 # Crashes the real index while the built program plans the sample board. On that board GND has five
 # neighbours, D1 has three, and each of the others has at most two.
 set -eu
+. "$(dirname "$0")"/planner.sh
 cp "$(dirname "$0")"/../testdata/board.* .
 
 # plan JOB CRASH_AFTER
 plan() {
-  NINDEX_CRASH_AFTER=$2 "$PROGRAM" plan "$1" --board SN1 --nets board.nets --geometry board.geo \
-    --clearance 200 --max-group 4 > out 2> err
+  export NINDEX_CRASH_AFTER="$2"
+  expect_plan 0 "$1" SN1 board.nets board.geo
 }
 
 expect_error() {

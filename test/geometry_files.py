@@ -6,19 +6,21 @@ import subprocess
 import tempfile
 from pathlib import Path
 
+from planner import plan_command
+
+NETS = "A\nB\nC\n"
 PADS = b"round A all 0 0 300\nround B all 450 0 300\nround C all 5000 0 300\n"
 TRACK_B = b"track B 2 0 2000 5000 2000 100\n"
 TRACK_C = b"track C 2 0 2250 5000 2250 100\n"
 WHOLE = PADS + TRACK_B + TRACK_C + b"end\n"
 
 
-def plan(geometry, **streams):
+def plan(geometry, nets=NETS, **streams):
     """Returns the summary and the job, as bytes, or else the message of a refusal, which has to
     leave nothing behind."""
+    Path("nets").write_text(nets)
     before = set(os.listdir())
-    done = subprocess.run([os.environ["PROGRAM"], "plan", "job", "--board", "SN1", "--nets", "nets",
-                           "--geometry", geometry, "--clearance", "200", "--max-group", "4"],
-                          capture_output=True, timeout=30, **streams)
+    done = subprocess.run(plan_command("job", geometry=geometry), capture_output=True, timeout=30, **streams)
     if done.returncode == 0:
         job = Path("job").read_bytes()
         os.remove("job")
@@ -27,9 +29,9 @@ def plan(geometry, **streams):
     return done.stderr.decode(errors="replace")
 
 
-def plan_from(contents):
+def plan_from(contents, nets=NETS):
     Path("b.geo").write_bytes(contents)
-    return plan("b.geo")
+    return plan("b.geo", nets)
 
 
 def expect_refusal(outcome, *words):
@@ -56,21 +58,21 @@ def check_end_line():
         expect_refusal(plan_from(PADS + b"end\n\n # fine\n" + extra), "b.geo: line 7: ")
 
 
-def check_every_cut(through_end, after_end, summary):
+def check_every_cut(through_end, after_end, summary, nets=NETS):
     """Cuts a file at each byte. Until its end line is whole it's refused, and then it gives the
     same job as the whole file."""
     whole = through_end + after_end
     for size in range(len(through_end)):
-        outcome = plan_from(whole[:size])
+        outcome = plan_from(whole[:size], nets)
         assert isinstance(outcome, str), f"a job was planned from {whole[:size]}"
         *lines, last_line = whole[:size].split(b"\n")
         if not (last_line and f"b.geo: line {len(lines) + 1}: " in outcome):
             expect_refusal(outcome, "b.geo: ", "incomplete")
 
-    job = plan_from(whole)
+    job = plan_from(whole, nets)
     expect_job(job, summary)
     for size in range(len(through_end), len(whole)):
-        assert plan_from(whole[:size]) == job, whole[:size]
+        assert plan_from(whole[:size], nets) == job, whole[:size]
 
 
 def with_links(name):
@@ -137,23 +139,29 @@ def check_names():
         expect_refusal(plan(name), "name", "UTF-8")
 
 
-Path("nets").write_text("A\nB\nC\n")
-check_every_cut(PADS + TRACK_B + TRACK_C + b"end", b"\n\n# exported in full\n",
-                b"SN1: planned 1 test for 2 pairs of nets\n")
+def check_lost_end():
+    check_every_cut(PADS + TRACK_B + TRACK_C + b"end", b"\n\n# exported in full\n",
+                    b"SN1: planned 1 test for 2 pairs of nets\n")
+
+
+def check_net_named_end():
+    """Here a cut can leave the word as the last one of a comment or a shape, or make a pad too small."""
+    nets, summary = "GND\nend\n", b"SN1: planned 1 test for 1 pair of nets\n"
+    check_every_cut(b"\xef\xbb\xbfround GND 1 0 0 300\r\nround end 1 9000 0 300\r\n# end of the pads\r\n\r\n"
+                    b"rect end 2 0 0 10 10\r\nround end 1 450 0 300\r\n\t end", b" \r\n# end\r\n", summary, nets)
+    expect_job(plan_from(b"round end 1 0 0 300\r\nround GND 1 450 0 300\r\n  end ", nets), summary)
+
+
+def check_no_pair():
+    """A board with no pair is refused, even if it has just one net, but only once its geometry is accepted."""
+    expect_refusal(plan_from(b"round A all 0 0 300\nend\n", nets="A\n"), "clearance", "micrometres")
+    expect_refusal(plan_from(b"round A all 0 0 300\n", nets="A\n"), "b.geo: ", "incomplete")
+
+
 check_end_line()
+check_lost_end()
+check_net_named_end()
+check_no_pair()
 check_kinds_of_file()
 check_standard_input()
 check_names()
-
-# A board with no pair is refused, even if it has just one net, but only once its geometry is accepted.
-Path("nets").write_text("A\n")
-expect_refusal(plan_from(b"round A all 0 0 300\nend\n"), "clearance", "micrometres")
-expect_refusal(plan_from(b"round A all 0 0 300\n"), "b.geo: ", "incomplete")
-
-# Here a cut can leave the word as the last one of a comment or a shape, or make a pad too small.
-Path("nets").write_text("GND\nend\n")
-check_every_cut(b"\xef\xbb\xbfround GND 1 0 0 300\r\nround end 1 9000 0 300\r\n# end of the pads\r\n\r\n"
-                b"rect end 2 0 0 10 10\r\nround end 1 450 0 300\r\n\t end", b" \r\n# end\r\n",
-                b"SN1: planned 1 test for 1 pair of nets\n")
-expect_job(plan_from(b"round end 1 0 0 300\r\nround GND 1 450 0 300\r\n  end "),
-           b"SN1: planned 1 test for 1 pair of nets\n")

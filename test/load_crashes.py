@@ -16,6 +16,8 @@ import time
 from itertools import product
 from pathlib import Path
 
+from planner import environment, plan_command
+
 TESTDATA = Path(__file__).resolve().parent.parent / "testdata"
 WHOLE = (TESTDATA / "board.geo").read_bytes()
 MOVED = WHOLE.replace(b"8000", b"4000")
@@ -68,11 +70,10 @@ def feed(planner, file, loads):
 
 def plan(job, *loads):
     """Returns the exit code and standard error. It fails unless there are exactly these loads."""
-    command = [os.environ["PROGRAM"], "plan", job, "--board", "SN1", "--nets", TESTDATA / "board.nets",
-               "--geometry", f"{job}.geo", "--clearance", "200", "--max-group", "4"]
+    command = plan_command(job, nets=TESTDATA / "board.nets", geometry=f"{job}.geo")
     with open(f"{job}.geo", "wb") as file, open("err", "w") as err:
         wait_until(lambda: take_lease(file))
-        planner = subprocess.Popen(command, env={**os.environ, "NINDEX_CRASH_AFTER": "5"},
+        planner = subprocess.Popen(command, env=environment(crash_after=5),
                                    stdout=subprocess.DEVNULL, stderr=err, start_new_session=True)
         try:
             feed(planner, file, loads)

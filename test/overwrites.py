@@ -9,6 +9,8 @@ import sys
 import time
 from pathlib import Path
 
+from planner import environment, plan_command
+
 IN_ACCESS = 1
 
 
@@ -55,9 +57,7 @@ def check_overwrite(pads, old, new, write, delay=0, crash_after=""):
     os.utime("g", (0, 0))
     reads = libc.inotify_init()
     assert libc.inotify_add_watch(reads, b"g", IN_ACCESS) >= 0
-    with subprocess.Popen([os.environ["PROGRAM"], "plan", "job", "--board", "S", "--nets", "nets",
-                           "--geometry", "g", "--clearance", "200", "--max-group", "4"],
-                          env={**os.environ, "NINDEX_CRASH_AFTER": str(crash_after)},
+    with subprocess.Popen(plan_command("job", geometry="g"), env=environment(crash_after),
                           stdout=subprocess.PIPE, stderr=subprocess.PIPE, text=True) as planner:
         assert select.select([reads], [], [], 60)[0], "the geometry was never read"
         time.sleep(delay)

@@ -1,19 +1,8 @@
 #!/bin/sh
 # Takes the sample board through the built program, $PROGRAM. It runs in an empty folder.
 set -eu
+. "$(dirname "$0")"/planner.sh
 cp "$(dirname "$0")"/../testdata/board.* .
-
-# Runs the program, saves what it prints in the files out and err, and checks its exit code.
-expect_exit() {
-  expected_code=$1
-  shift
-  code=0
-  "$PROGRAM" "$@" > out 2> err || code=$?
-  if [ "$code" != "$expected_code" ]; then
-    echo "$*: expected exit code $expected_code, but got $code: $(cat err)"
-    exit 1
-  fi
-}
 
 expect_lines() {
   file=$1
@@ -21,14 +10,12 @@ expect_lines() {
   printf '%s\n' "$@" | diff - "$file"
 }
 
-options="--board SN1 --nets board.nets --clearance 200 --max-group 4"
-
-expect_exit 2 plan job $options --geometry missing
+expect_plan 2 job SN1 board.nets missing
 # A development build's runtime adds a notice of its own about the missing file.
 grep -v "^src/neighbour_index: it can't use missing," err > message
 expect_lines message 'shorts: missing: No such file or directory'
 
-expect_exit 0 plan job $options --geometry board.geo
+expect_plan 0 job SN1 board.nets board.geo
 expect_exit 0 tests job
 expect_lines out board,test,net,group,result 'SN1,1,GND,+5V CLK D0 D1,' SN1,2,GND,D2, 'SN1,3,D1,D0 D2,'
 
@@ -53,7 +40,7 @@ expect_lines out 'repair 1: D2 (1 test)' 'was short: D1 to D2 (test 5)' \
 # A net's name may look like an option, or like a file that the program mustn't be given.
 printf '%s\n' --help /dev/null > odd.nets
 printf '%s\n' 'round --help 1 0 0 100' 'round /dev/null 1 200 0 100' end > odd.geo
-expect_exit 0 plan odd --board SN2 --nets odd.nets --geometry odd.geo --clearance 200 --max-group 4
+expect_plan 0 odd SN2 odd.nets odd.geo
 "$PROGRAM" tests odd | sed 's/,$/,pass/' > odd.csv
 expect_exit 0 record odd odd.csv
 expect_exit 0 repair odd /dev/null -- --help
@@ -62,7 +49,7 @@ expect_lines out 'SN2: repair 1, planned 1 test for 1 pair of nets'
 # A net named --now is repaired while its test is waiting, with the option on either side of the job.
 printf '%s\n' --now GND > now.nets
 printf '%s\n' 'round --now 1 0 0 100' 'round GND 1 200 0 100' end > now.geo
-expect_exit 0 plan now --board SN3 --nets now.nets --geometry now.geo --clearance 200 --max-group 4
+expect_plan 0 now SN3 now.nets now.geo
 expect_exit 2 repair now -- --now
 expect_exit 0 repair now --now -- --now
 expect_lines out 'SN3: repair 1, planned 1 test for 1 pair of nets'
