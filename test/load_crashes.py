@@ -89,7 +89,7 @@ def expect_whole_plan(job, *loads):
     exit_code, err = plan(job, *loads)
     assert exit_code == 0 and "gave no list for" not in err, (job, exit_code, err)
     assert err.count("killed by signal") == 2 + loads.count(CRASH), (job, err)
-    assert Path(job).read_bytes() == (TESTDATA / "planned.job").read_bytes(), job
+    assert Path(job).read_bytes() == (TESTDATA / "current_format.job").read_bytes(), job
 
 
 def expect_no_plan(job, *loads, exit_code, message):

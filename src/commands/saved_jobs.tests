@@ -4,8 +4,11 @@ import ../main {
   in_twos, numbered, plan_command, refused, with_groups_of_four, with_tool, write_results,
 }
 
-const unchecked_job: [u8] = embed "../../testdata/unchecked.job"
-const undated_job: [u8] = embed "../../testdata/undated.job"
+const before_checksums: [u8] = embed "../../testdata/before_checksums.job"
+
+const before_failure_dates_with_failures: [u8] =
+  embed "../../testdata/before_failure_dates_with_failures.job"
+
 const job_with_no_tests: [u8] = embed "../../testdata/no_tests.job"
 
 fn expect_refused_as_damaged(saved: [u8]) {
@@ -34,15 +37,15 @@ test "a damaged job is refused by every command, and left as it is" with scenari
 test "a job with no checksum is refused by every command, and left as it is" with scenarios {
   with_groups_of_four(() => {
     // With its one flipped bit, test 2 is of GND against D1, and GND to D2 is never tested.
-    damaged = with_bit_flipped(unchecked_job, [0x41, 5])
-    expect_refused_as_damaged(each(damaged[..], unchecked_job))
+    damaged = with_bit_flipped(before_checksums, [0x41, 5])
+    expect_refused_as_damaged(each(damaged[..], before_checksums))
   })
 }
 
 test "an earlier build's failures close as they did, and its waiting tests' don't" with scenarios {
   with_tool(() => {
     // Tests 1 and 3 failed after `repair --now GND`, and test 2 is still waiting.
-    write_file("job", undated_job)
+    write_file("job", before_failure_dates_with_failures)
     history = "repair 1: GND (3 tests)\nwas short: GND to D2 (test 3)\n"
       + "was unexplained: GND to +5V CLK (test 1 failed, but both halves passed)\n"
     expect run_command("report job").stdout
