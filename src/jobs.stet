@@ -94,7 +94,12 @@ pub spec fn Job.keeps(self, was: Job) -> Bool {
     }
 }
 
-// So a job keeps what it had through any number of commands.
+// Whether this job keeps what `was` had, and no test that `was` had has got a new result.
+pub spec fn Job.only_adds_to(self, was: Job) -> Bool {
+  @keeps(was) and was.entries.is_prefix_of(@entries)
+}
+
+// A job keeps what it had through any number of commands.
 pub proof fn keeping_lasts(first: Job, second: Job, third: Job) {
   require second.keeps(first) and third.keeps(second)
   claim third.keeps(first)

@@ -18,16 +18,16 @@ import ./verdicts
 
 // Plans grouped tests for shorts on a bare board, and narrows each failure down to a pair of nets.
 type Command =
-  | plan(job: cli.File, Plan)  // plan a board's first tests, in a new job file
-  | tests(job: cli.File)       // print the tests that are waiting, as CSV
+  | plan(job: cli.File, PlanOptions)  // plan a board's first tests, in a new job file
+  | tests(job: cli.File)              // print the tests that are waiting, as CSV
   // record the tester's results, and plan any retests
   | record(job: cli.File, results: ResultFiles)
   // record a repair of these nets, or else of those in the open findings, and plan their retests
   // (with --now, even while tests are waiting)
-  | repair(job: cli.File, nets: List<Text>, Repair)
+  | repair(job: cli.File, nets: List<Text>, RepairOptions)
   | report(job: cli.File)  // print the repairs, the shorts that have been found, and the verdict
 
-data Plan {
+data PlanOptions {
   board: Serial,         // the board's serial number
   nets: cli.File,        // the net list
   geometry: cli.File,    // the nets' copper
@@ -35,7 +35,7 @@ data Plan {
   max_group: MaxGroup,   // the most nets that the fixture can merge
 }
 
-data Repair {
+data RepairOptions {
   now: Bool,  // go ahead even though tests are waiting, and leave those as they are
 }
 
@@ -43,9 +43,9 @@ type ResultFiles = List<cli.File> where it.size > 0
 type Serial = Text where net_list.is_word(it), "must be one word"
 
 Command is cli.Cli
-Repair is cli.Cli
+RepairOptions is cli.Cli
 
-Plan is cli.Cli {
+PlanOptions is cli.Cli {
   board as "--board SERIAL", clearance as "--clearance MICROMETRES"
 }
 
@@ -97,7 +97,7 @@ fn check_geometry(file: cli.File) {
   }
 }
 
-fn plan(file: cli.File, options: Plan) {
+fn plan(file: cli.File, options: PlanOptions) {
   // The job that's saved has a test for every pair that the survey found.
   claim before job_file.create(_, saved) {
     last survey.survey returned surveyed
@@ -222,13 +222,13 @@ fn record(file: cli.File, results: [cli.File]) {
   Console.print(report.summary(job))
 }
 
-fn repair(file: cli.File, names: [Text], options: Repair) {
+fn repair(file: cli.File, names: [Text], options: RepairOptions) {
   // The repair is the one that the user asked for, in the job that they named.
   claim before job_file.change(path, _) { path == file.path() }
-  claim before repairs.record(_, given, now) { given == names and now == options.now }
+  claim before repairs.make(_, given, now) { given == names and now == options.now }
 
   (job, _) = job_file.change(file.path(), (edit job) => {
-    repairs.record(edit job, names, options.now) catch e { fail refusal(file, e.message()) }
+    repairs.make(edit job, names, options.now) catch e { fail refusal(file, e.message()) }
   }) catch job_file.NotAJob(e) {
     fail refusal(file, "{e}")
   }

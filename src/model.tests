@@ -187,11 +187,11 @@ fn Both.finish_tests(edit self, failing: [Pick] = []) {
 fn Both.repair(edit self, nets: [NetPick], now: Bool = false) {
   given = nets.map(net => names[net])
   if not now and not @model.waiting().is_empty() {
-    expect repairs.record(edit @job, given, now) fails :tests_waiting
+    expect repairs.make(edit @job, given, now) fails :tests_waiting
   } else if @model.repair(given, @max_group) {
-    repairs.record(edit @job, given, now)
+    repairs.make(edit @job, given, now)
   } else {
-    expect repairs.record(edit @job, given, now) fails :nothing_to_repair
+    expect repairs.make(edit @job, given, now) fails :nothing_to_repair
   }
 
   @expect_agreement()

@@ -13,9 +13,9 @@ pub fn Refused.message(self) -> Text {
   }
 }
 
-// Records a repair of the nets that `names` stands for, and plans its retests. With `now`, it goes
+// Makes a repair of the nets that `names` stands for, and plans its retests. With `now`, it goes
 // ahead even if tests are waiting.
-pub fn record(edit job: Job, names: [Text], now: Bool = false) {
+pub fn make(edit job: Job, names: [Text], now: Bool = false) {
   claim if not now and (old job).entries.any(entry => entry.status is :waiting) {
     fails Refused.tests_waiting
   } else if not names.all(name => (old job).net_names.has(name)) {
@@ -37,8 +37,7 @@ pub fn record(edit job: Job, names: [Text], now: Bool = false) {
 
 // Whether `job` is `was` with one more repair, of just the nets that `names` stands for.
 pub spec fn has_one_more_repair(was: Job, job: Job, names: [Text]) -> Bool {
-  job.keeps(was)
-    and was.entries.is_prefix_of(job.entries)
+  job.only_adds_to(was)
     and job.repairs.size == was.repairs.size + 1
     and job.repairs.last() is some(made)
     and if names.is_empty() {
@@ -54,10 +53,10 @@ pub proof fn now_only_matters_while_waiting(job: Job, names: [Text]) {
   claim attempted(job, names, true) == attempted(job, names, false)
 }
 
-// What `record` would leave, and its refusal if there is one.
+// What `make` would leave, and its refusal if there is one.
 fn attempted(job: Job, names: [Text], now: Bool) -> (Job, Refused?) {
   var changed = copy job
-  record(edit changed, names, now) catch e { return (changed, e) }
+  make(edit changed, names, now) catch e { return (changed, e) }
   (changed, none)
 }
 

@@ -2,7 +2,7 @@
 import ./closing
 import ./findings
 import ./jobs { Job }
-import ./sheets { name_of, names_of }
+import ./labels { group_names, name_of, names_of, test_number }
 import ./shorts
 import ./verdicts { Verdict }
 
@@ -59,7 +59,7 @@ fn add_shorts(edit sections: List<Text>, job: Job) {
     }
 
     pair = "{job.net_names[short.net]} to {job.net_names[short.other]}"
-    line = "short: {pair} (test {sheets.test_number(short.at)})\n"
+    line = "short: {pair} (test {test_number(short.at)})\n"
     prove line == short_line(job, positions[done])
     add_finding(edit sections, job, short.at, line)
   }
@@ -82,8 +82,8 @@ fn add_unexplained(edit sections: List<Text>, job: Job) {
     }
 
     failed = job.entries[at].test
-    nets = "{job.net_names[failed.net]} to {sheets.group_names(job, failed.group)}"
-    line = "unexplained: {nets} (test {sheets.test_number(at)} failed, but both halves passed)\n"
+    nets = "{job.net_names[failed.net]} to {group_names(job, failed.group)}"
+    line = "unexplained: {nets} (test {test_number(at)} failed, but both halves passed)\n"
     add_finding(edit sections, job, at, line)
   }
 }
@@ -93,7 +93,7 @@ fn heading(job: Job, section: Size) -> Text {
   claim result == heading_of(job, section)
 
   repair = job.repairs.get(section) else return ""
-  nets = sheets.group_names(job, repair.nets.keys().sorted())
+  nets = group_names(job, repair.nets.keys().sorted())
   "repair {section + 1}: {nets} ({repair.test_count.with_noun("test", "tests")})\n"
 }
 

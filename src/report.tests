@@ -1,5 +1,6 @@
 // Examples of the report's wording. model.tests compares whole reports with a plain model.
 import ./helpers { run_tests, star_job }
+import ./sheets
 
 test "a short that waits through a repair of its net is open, and is listed once" {
   var job = star_job(1)

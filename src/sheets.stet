@@ -1,8 +1,7 @@
 // The CSV files that go to the tester, and come back with their `result` column filled in.
 import csv
-import ./groups { Net }
 import ./jobs { Job, Outcome }
-import ./repairs
+import ./labels { group_names, name_of, names_of, test_number }
 
 // A row repeats the whole test, so that a result for another board or a different test is noticed.
 pub data Row { board: Text, test: Int, net: Text, group: Text, result: Outcome? }
@@ -29,24 +28,6 @@ pub fn Opposite.message(self) -> Str {
     :fail => "this test had the opposite result, which this fail replaces"
     :pass => "this test already has the opposite result, so this pass is skipped"
   }
-}
-
-// People number tests from 1.
-pub fn test_number(at: Size) -> Int { at + 1 }
-
-// A net's name has no spaces, so they can separate names.
-pub fn group_names(job: Job, group: [Net]) -> Text {
-  claim result == names_of(job, group)
-
-  group.map(member => job.net_names[member]).join(" ")
-}
-
-pub spec fn name_of(job: Job, net: Net) -> [u8] {
-  if net < job.net_names.size { job.net_names[net] } else { "" }
-}
-
-pub spec fn names_of(job: Job, group: [Net]) -> [u8] {
-  group.map(member => name_of(job, member)).join(" ")
 }
 
 // The header, and then a row for each of the first `count` tests that's waiting.
@@ -213,9 +194,10 @@ fn record_row(edit job: Job, row: Row) -> Bool {
   is_opposite
 }
 
-// A sheet that's at the tester is still good after a repair. `record_row` accepts just such rows.
-pub proof fn waiting_row_outlasts_repair(row: Row, was: Job, job: Job, names: [Text]) {
-  require repairs.has_one_more_repair(was, job, names)
+// A repair only adds to a job, so a sheet that's at the tester is still good afterwards.
+// `record_row` accepts just such rows.
+pub proof fn waiting_row_outlasts_repair(row: Row, was: Job, job: Job) {
+  require job.only_adds_to(was)
   require names_its_test(row, was) and was.entries[row.test - 1].status is :waiting
   claim names_its_test(row, job) and not contradicts(row, job)
 }
