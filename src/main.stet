@@ -27,6 +27,12 @@ type Command =
   | repair(job: cli.File, nets: List<Text>, RepairOptions)
   | report(job: cli.File)  // print the repairs, the shorts that have been found, and the verdict
 
+fn Command.job(self) -> cli.File {
+  match self {
+    :plan(file, _) | :tests(file) | :record(file, _) | :repair(file, _, _) | :report(file) => file
+  }
+}
+
 data PlanOptions {
   board: Serial,         // the board's serial number
   nets: cli.File,        // the net list
@@ -71,10 +77,6 @@ type Refusal { message: Text }
 
 fn refusal(file: cli.File, reason: Str) -> Refusal {
   Refusal { message: "{file.text()}: {reason}" }
-}
-
-fn load_job(file: cli.File) -> Job {
-  job_file.load(file.path()) catch job_file.NotAJob(e) { fail refusal(file, "{e}") }
 }
 
 fn read_net_list(file: cli.File) -> List<Text> {
@@ -171,30 +173,33 @@ fn print_tests(file: cli.File) {
       and io.printed() == sheets.sheet_of(job, job.entries.size)
   }
 
-  io.write_stdout(sheets.waiting_tests(load_job(file)))
+  io.write_stdout(sheets.waiting_tests(job_file.load(file.path())))
 }
 
-// `texts` has what each of the files holds. Returns a warning for each row with an opposite result.
-fn record_files(edit job: Job, files: [cli.File], texts: [Text]) -> List<Text> {
+// A results file, and what it held when it was read.
+data Sheet { file: cli.File, text: Text }
+
+// Returns a warning for each row with an opposite result.
+fn record_sheets(edit job: Job, given: [Sheet]) -> List<Text> {
   claim if succeeds {
-    every text in texts { sheets.record_results(sheet: text) returned _ }
+    every sheet in given { sheets.record_results(sheet: sheet.text) returned _ }
   }
 
   claim if succeeds { sheets.has_just_the_rows_read(old job, job) }
   claim if fails { sheets.record_results failed }
 
   var warnings = List<Text>()
-  for at, text in texts {
-    opposites = sheets.record_results(edit job, text) catch e {
+  for sheet in given {
+    opposites = sheets.record_results(edit job, sheet.text) catch e {
       fail match e {
-        sheets.BadRow(bad) => refusal(files[at], "line {bad.line}: {bad.problem.message}")
-        csv.ParseError(reason) => refusal(files[at], "{reason}")
-        csv.RecordError(reason) => refusal(files[at], "{reason}")
+        sheets.BadRow(bad) => refusal(sheet.file, "line {bad.line}: {bad.problem.message}")
+        csv.ParseError(reason) => refusal(sheet.file, "{reason}")
+        csv.RecordError(reason) => refusal(sheet.file, "{reason}")
       }
     }
 
     for row in opposites {
-      warnings.push("{files[at].text()}: line {row.line}: {row.message()}")
+      warnings.push("{sheet.file.text()}: line {row.line}: {row.message()}")
     }
   }
 
@@ -204,20 +209,14 @@ fn record_files(edit job: Job, files: [cli.File], texts: [Text]) -> List<Text> {
 fn record(file: cli.File, results: [cli.File]) {
   // Every results file is recorded, in the job that the user named.
   claim before job_file.change(path, _) { path == file.path() }
-  claim before record_files(_, _, given) {
-    given.size == results.size and every at, text in given {
-      any io.read_text(from, _) returned read { from == results[at].path() and read == text }
+  claim before record_sheets(_, given) {
+    given.size == results.size and every at, sheet in given {
+      any io.read_text(from, _) returned read { from == results[at].path() and read == sheet.text }
     }
   }
 
-  texts = results.map(result_file => io.read_text(result_file.path()))
-  (job, warnings) = job_file.change(
-    file.path(),
-    (edit job) => record_files(edit job, results, texts),
-  ) catch job_file.NotAJob(e) {
-    fail refusal(file, "{e}")
-  }
-
+  loaded = results.map(name => Sheet { file: name, text: io.read_text(name.path()) })
+  (job, warnings) = job_file.change(file.path(), (edit job) => record_sheets(edit job, loaded))
   for warning in warnings { io.print_error("shorts: {system.unquoted_line(warning)}") }
   Console.print(report.summary(job))
 }
@@ -227,15 +226,13 @@ fn repair(file: cli.File, names: [Text], options: RepairOptions) {
   claim before job_file.change(path, _) { path == file.path() }
   claim before repairs.make(_, given, now) { given == names and now == options.now }
 
-  (job, _) = job_file.change(file.path(), (edit job) => {
+  (job, planned) = job_file.change(file.path(), (edit job) => {
+    first_retest = job.entries.size
     repairs.make(edit job, names, options.now) catch e { fail refusal(file, e.message()) }
-  }) catch job_file.NotAJob(e) {
-    fail refusal(file, "{e}")
-  }
+    describe_plan(job.entries[first_retest..])
+  })
 
-  made = job.repairs.last() else panic("a repair that's saved is in its job")
-  retests = job.entries[made.first_test..]
-  Console.print("{job.board}: repair {job.repairs.size}, {describe_plan(retests)}")
+  Console.print("{job.board}: repair {job.repairs.size}, {planned}")
 }
 
 // Returns the exit code.
@@ -251,7 +248,7 @@ fn print_report(file: cli.File) -> u8 {
       and result is 0 | 1 | 3 | 4
   }
 
-  job = load_job(file)
+  job = job_file.load(file.path())
   io.write_stdout(report.full(job))
   report.exit_code(verdicts.verdict(job))
 }
@@ -294,6 +291,7 @@ fn main() -> u8 {
   run(command) catch e {
     message = match e {
       Refusal(refused) => refused.message
+      job_file.NotAJob(reason) => refusal(command.job(), "{reason}").message
       io.Error(reason) => "{reason.unquoted()}"
     }
 
