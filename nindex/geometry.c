@@ -7,23 +7,13 @@
 #include <string.h>
 #include <sys/stat.h>
 #include <unistd.h>
+#include "allocate.h"
 
 #define BLANKS " \t\r\n"
 #define MAX_WORDS 8
 #define EMPTY_CHECKSUM 0xcbf29ce484222325u
 
 typedef struct { const char *name; size_t net; } NamedNet;
-
-void *reallocate(void *memory, size_t count, size_t size) {
-  if (count >= SIZE_MAX / size) abort();
-  memory = realloc(memory, (count + 1) * size);
-  if (!memory) abort();
-  return memory;
-}
-
-void *allocate(size_t count, size_t size) {
-  return memset(reallocate(NULL, count, size), 0, count * size);
-}
 
 static int by_name(const void *a, const void *b) {
   return strcmp(((const NamedNet *)a)->name, ((const NamedNet *)b)->name);
@@ -32,6 +22,14 @@ static int by_name(const void *a, const void *b) {
 static int by_net(const void *a, const void *b) {
   size_t left = ((const Shape *)a)->net, right = ((const Shape *)b)->net;
   return (left > right) - (left < right);
+}
+
+/* So that a name can be found by bsearch. The caller frees the result. */
+static NamedNet *sort_by_name(const char *const *names, size_t net_count) {
+  NamedNet *nets = allocate(net_count, sizeof *nets);
+  for (size_t net = 0; net < net_count; net++) nets[net] = (NamedNet){names[net], net};
+  qsort(nets, net_count, sizeof *nets, by_name);
+  return nets;
 }
 
 static int read_number(const char *word, long low, long high, int32_t *number) {
@@ -160,6 +158,39 @@ static int is_unchanged(FILE *file, const struct stat *opened, uint64_t checksum
     && now.st_mtim.tv_sec == opened->st_mtim.tv_sec && now.st_mtim.tv_nsec == opened->st_mtim.tv_nsec;
 }
 
+/* Reads the shapes, and refuses the file if it was written to meanwhile. */
+static int read_one_version(Geometry *geometry, FILE *file, const struct stat *opened,
+                            const char *const *names, GeometryError *error) {
+  NamedNet *nets = sort_by_name(names, geometry->net_count);
+  int is_read = read_shapes(geometry, file, nets, error);
+  free(nets);
+
+  /* A mix of two versions may look malformed or incomplete, so this replaces those errors. */
+  if (!ferror(file) && !is_unchanged(file, opened, geometry->checksum)) {
+    *error = (GeometryError){.message = "the file changed while it was being read"};
+    return 0;
+  }
+  return is_read;
+}
+
+/* Returns the file and fills in its status, or else fills in error and returns NULL. */
+static FILE *open_regular_file(const char *path, struct stat *status, GeometryError *error) {
+  /* Opening a pipe could wait for ever. The caller can't always rule one out, since the file may
+     have been replaced, and /dev/stdin is a different file in each process. */
+  if (stat(path, status) == 0 && !S_ISREG(status->st_mode)) {
+    *error = (GeometryError){.message = "this isn't a regular file"};
+    return NULL;
+  }
+
+  FILE *file = fopen(path, "r");
+  if (!file || fstat(fileno(file), status) != 0) {
+    *error = (GeometryError){.message = strerror(errno)};
+    if (file) fclose(file);
+    return NULL;
+  }
+  return file;
+}
+
 /* A net with no copper would never be tested, and most likely means that the export left it out. */
 static int group_by_net(Geometry *geometry, const char *const *names, GeometryError *error) {
   size_t at = 0;
@@ -184,32 +215,11 @@ int geometry_read(Geometry *geometry, const char *path, const char *const *names
     .checksum = EMPTY_CHECKSUM,
   };
 
-  /* Opening a pipe could wait for ever. The caller can't always rule one out, since the file may
-     have been replaced, and /dev/stdin is a different file in each process. */
-  struct stat status;
-  if (stat(path, &status) == 0 && !S_ISREG(status.st_mode)) {
-    *error = (GeometryError){.message = "this isn't a regular file"};
-    return 0;
-  }
+  struct stat opened;
+  FILE *file = open_regular_file(path, &opened, error);
+  if (!file) return 0;
 
-  FILE *file = fopen(path, "r");
-  if (!file || fstat(fileno(file), &status) != 0) {
-    *error = (GeometryError){.message = strerror(errno)};
-    if (file) fclose(file);
-    return 0;
-  }
-
-  NamedNet *nets = allocate(net_count, sizeof *nets);
-  for (size_t net = 0; net < net_count; net++) nets[net] = (NamedNet){names[net], net};
-  qsort(nets, net_count, sizeof *nets, by_name);
-
-  /* A mix of two versions may look malformed or incomplete, so this comes before those errors. */
-  int is_read = read_shapes(geometry, file, nets, error);
-  if (!ferror(file) && !is_unchanged(file, &status, geometry->checksum)) {
-    *error = (GeometryError){.message = "the file changed while it was being read"};
-    is_read = 0;
-  }
-  free(nets);
+  int is_read = read_one_version(geometry, file, &opened, names, error);
   fclose(file);
   return is_read && group_by_net(geometry, names, error);
 }

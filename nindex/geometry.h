@@ -25,8 +25,4 @@ int geometry_read(Geometry *geometry, const char *path, const char *const *names
 
 void geometry_free(Geometry *geometry);
 
-/* Like calloc and realloc, but they abort if memory runs out. */
-void *allocate(size_t count, size_t size);
-void *reallocate(void *memory, size_t count, size_t size);
-
 #endif

@@ -1,6 +1,7 @@
 #include "nindex.h"
 
 #include <stdlib.h>
+#include "allocate.h"
 #include "tree.h"
 
 struct NIndex {

@@ -3,7 +3,7 @@
 #include "tree.h"
 
 #include <stdlib.h>
-#include "geometry.h"
+#include "allocate.h"
 
 enum { LAYER, X, Y, AXES };
 enum { LOW, HIGH };

@@ -1,9 +1,10 @@
 // The C side of neighbour_index.stet.
 // files: nindex
-// cc: -Inindex nindex/nindex.c nindex/geometry.c nindex/shapes.c nindex/tree.c
+// cc: -Inindex nindex/nindex.c nindex/allocate.c nindex/geometry.c nindex/shapes.c nindex/tree.c
 #include <pthread.h>
 #include <stdlib.h>
 #include <string.h>
+#include "allocate.h"
 #include "nindex.h"
 #include "stet.h"
 
