@@ -7,7 +7,8 @@ pub table Problem | message: Str {
   repeated        | "this net is already in the list"
 }
 
-// Most likely the export failed, and a board with no nets would be called clean.
+// Most likely the export failed, so the user is told of this file, and not of the geometry or the
+// clearance.
 pub data NoNets {}
 
 pub fn parse(text: Str) -> List<Text> {

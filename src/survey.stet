@@ -18,8 +18,9 @@ pub data Survey {
   unanswered: List<Net>,       // The nets that the index never gave a list for.
 }
 
+// `kept_crashing` is for the first load as well as for a rebuild.
 pub table IndexLost | message: Str {
-  not_rebuilt       | "the neighbour index crashed, and couldn't be rebuilt from this file"
+  kept_crashing     | "the neighbour index crashed, and couldn't be rebuilt from this file"
   now_refused       | "the neighbour index crashed, and couldn't be rebuilt from this file, which has changed or can't be read"
   geometry_changed  | "the file changed while the board was being planned"
 }
@@ -106,7 +107,7 @@ fn ask(index: Index, checksum: u64, net: Net, net_count: Size, clearance: Cleara
 
   // Each search follows a load of its own, which found the same geometry as the first.
   claim before ask_once { last load_once returned loaded and loaded == checksum }
-  claim before ask_once { reload.calls.size == ask_once.calls.size + 1 }
+  claim before ask_once { load.calls.size == ask_once.calls.size + 1 }
   claim if succeeds {
     every load_once returned loaded { loaded == checksum }
   }
@@ -123,7 +124,7 @@ fn ask(index: Index, checksum: u64, net: Net, net_count: Size, clearance: Cleara
   claim if succeeds and result is none { ask_once never returned _ and ask_once.calls.size == 3 }
 
   for _ in 0..max_tries {
-    reload(index, checksum)
+    _ = load(index, first: checksum)
     return ask_once(index, net, net_count, clearance) catch _ { continue }
   }
 
@@ -131,7 +132,8 @@ fn ask(index: Index, checksum: u64, net: Net, net_count: Size, clearance: Cleara
 }
 
 // A crash is a panic of the call that it interrupts, and so is a list that breaks the port's
-// guarded claim. Either makes this fail, and nothing else may, such as a list that seems too long.
+// guarded claim. Either makes this fail, and `ask` takes every failure as a try that gave no list.
+// The signature allows no other failure, so that a later check can't throw a good list away.
 fn ask_once(index: Index, net: Net, net_count: Size, clearance: Clearance) -> List<Net>
     fails tasks.StopReport {
   require net < net_count
@@ -139,31 +141,29 @@ fn ask_once(index: Index, net: Net, net_count: Size, clearance: Clearance) -> Li
   tasks.isolated(() => index.neighbours(net, net_count, clearance))
 }
 
-// Loads the index for the first time, and returns its checksum. Fails at once if the file is
-// refused.
-fn load(index: Index) -> u64 {
+// Loads the index if it's new or has crashed, and returns its geometry's checksum. `first` is what
+// the first load returned, or none if this is that load.
+fn load(index: Index, first: u64? = none) -> u64 {
   claim if succeeds {
     every load_once returned loaded { loaded == result }
   }
 
-  for _ in 0..max_loads {
-    return load_once(index) catch tasks.StopReport(_) { continue }
-  }
+  claim if succeeds and first is some(checksum) { result == checksum }
 
-  fail IndexLost.not_rebuilt
-}
-
-// Loads the index again if it has crashed. The file was accepted once, so a refusal may not last.
-fn reload(index: Index, checksum: u64) {
-  var reason = IndexLost.not_rebuilt
+  var reason = IndexLost.kept_crashing
   for _ in 0..max_loads {
     found = load_once(index) catch e {
-      if e is glue.LibraryError(_) { reason = :now_refused }
+      if e is glue.LibraryError(refusal) {
+        // A file that was accepted once may only be refused while it's being written again.
+        if first is none { fail refusal }
+        reason = :now_refused
+      }
+
       continue
     }
 
-    if found != checksum { fail IndexLost.geometry_changed }
-    return
+    if first is some(checksum) and found != checksum { fail IndexLost.geometry_changed }
+    return found
   }
 
   fail reason
