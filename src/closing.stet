@@ -29,6 +29,8 @@ fn whole_group_repair(job: Job, at: Size) -> Size? {
   var latest: Size = 0
   for done, member in group {
     invariant if done == 0 { latest == 0 } else { latest < job.repairs.size }
+
+    // `latest` is the repair by which all of the members so far had been named.
     invariant every count in 0..=job.repairs.size {
       if done > 0 {
         (latest < count) == every named in group[..done] { is_named_since(job, named, at, count) }

@@ -120,6 +120,5 @@ fn open_nets(job: Job) -> Set<Net> {
     nets.extend(job.entries[at].test.group)
   }
 
-  prove if open.first() is some(at) { nets.has(job.entries[at].test.net) }
   nets
 }
