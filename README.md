@@ -22,9 +22,9 @@ Any command exits with 2 if it refuses its input, and then it changes no job. Ot
 | Verdict | Code | When it's given |
 |-|-|-|
 | `clean` | 0 | Every test has passed, and the board has never been repaired. |
-| `faulty` | 1 | No test is waiting, and there's a failure that no repair has closed. |
+| `faulty` | 1 | No test is waiting, and the tests have found a short or an unexplained failure that no repair has closed. |
 | `unfinished` | 3 | A test is waiting. |
-| `repaired` | 4 | The board has been repaired, no test is waiting, and every failure is closed. |
+| `repaired` | 4 | The board has been repaired, no test is waiting, and all that the tests found has been closed. |
 
 ## An example
 In the project's folder, run `stet build`, which needs a C compiler. It writes tmp/main, which needs the folder main.foreign beside it. Then plan the sample board, and list its tests. What the commands print is shown below them.
@@ -193,4 +193,4 @@ The compiler proves these rules for every input, when you run `stet prove`. They
 - `record` and `repair` save the job that they changed, or nothing if they refuse.
 - A job survives a kill, a power loss or a failing disk, and two commands at once.
 
-The tests include a board of 100,000 nets. One of a million nets and three million pairs took 10 seconds to plan, and a second or two for each other command, even a repair of every net.
+The tests include a board of 100,000 nets. One of a million nets and three million pairs took 10 to 15 seconds to plan, and a second or two for each other command, even a repair of every net. With every pair shorted and then repaired, the slowest took 5 seconds.
